@@ -39,3 +39,19 @@ pub fn has_clash(neighbors: Neighbors, painted: [Paint?]) -> Bool {
 
   false
 }
+
+// Lists the ways to finish a sheet by trying every paint in every blank field. It stops at two.
+pub fn answers(neighbors: Neighbors, painted: [Paint?]) -> List<List<Paint?>> {
+  if has_clash(neighbors, painted) { return [] }
+  blank = painted.find(none) else return [copy painted]
+
+  var found = List<List<Paint?>>()
+  for paint in Paint.all {
+    var tried = copy painted
+    tried[blank] = paint
+    found += answers(neighbors, tried)
+    if found.size >= 2 { break }
+  }
+
+  found
+}
