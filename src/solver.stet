@@ -2,8 +2,12 @@
 // it finishes has exactly one answer.
 import ./paints { Neighbors, Paint, has_no_clash }
 
-// A blank field, and the only paint that it can have.
-pub data Step { field: Size, paint: Paint }
+// Two neighbors that can each only have the same two paints. Either way round, they use up both.
+pub data Pair { first: Size, second: Size, paints: (Paint, Paint) }
+
+// A blank field, and the only paint that it can have. If elimination doesn't show that alone,
+// `pair` is the pair beside the field that uses up the rest.
+pub data Step { field: Size, paint: Paint, pair: Pair? = none }
 
 // `answer` paints every field, keeps the paints that are there, and has no neighbors that match.
 pub spec fn completes(neighbors: Neighbors, painted: [Paint?], answer: [Paint?]) -> Bool {
@@ -16,13 +20,32 @@ spec fn borders_paint(neighbors: Neighbors, painted: [Paint?], field: Int, paint
   any other in neighbors.of[field] { painted[other] == paint }
 }
 
+spec fn is_paint_of(pair: Pair, paint: Paint) -> Bool {
+  paint == pair.paints.0 or paint == pair.paints.1
+}
+
+// The pair's fields border the field and each other, and each borders every paint but the pair's.
+spec fn is_pair_beside(neighbors: Neighbors, painted: [Paint?], field: Int, pair: Pair) -> Bool {
+  neighbors.of[field].has(pair.first)
+    and neighbors.of[field].has(pair.second)
+    and neighbors.of[pair.first].has(pair.second)
+    and every paint: Paint {
+      is_paint_of(pair, paint)
+        or (borders_paint(neighbors, painted, pair.first, paint)
+          and borders_paint(neighbors, painted, pair.second, paint))
+    }
+}
+
 // The step can be seen from the fields that are painted so far.
 spec fn follows(neighbors: Neighbors, painted: [Paint?], step: Step) -> Bool {
   painted.size == neighbors.of.size
     and step.field < painted.size
     and painted[step.field] is none
+    and (if step.pair is some(pair) { is_pair_beside(neighbors, painted, step.field, pair) })
     and every paint: Paint {
-      (paint != step.paint) == borders_paint(neighbors, painted, step.field, paint)
+      (paint != step.paint)
+        == (borders_paint(neighbors, painted, step.field, paint)
+          or (step.pair is some(pair) and is_paint_of(pair, paint)))
     }
 }
 
@@ -58,7 +81,37 @@ fn by_elimination(neighbors: Neighbors, painted: [Paint?], field: Size) -> Step?
   Step { field, paint }
 }
 
-// Looks beside the last step first, so that the key's numbers make trails that are easy to follow.
+// Returns the pair that two fields make, if they do.
+fn pair_of(neighbors: Neighbors, painted: [Paint?], first: Size, second: Size) -> Pair? {
+  require painted.size == neighbors.of.size, first < painted.size, second < painted.size
+
+  if painted[first] is not none or painted[second] is not none { return none }
+  if not neighbors.of[first].has(second) { return none }
+  paints = neighbors.free_paints(painted, first)
+  [one, other] = paints else return none
+  if neighbors.free_paints(painted, second) != paints { return none }
+  Pair { first, second, paints: (one, other) }
+}
+
+fn by_pair(neighbors: Neighbors, painted: [Paint?], field: Size) -> Step? {
+  require painted.size == neighbors.of.size, field < painted.size
+  claim if result is some(step) { follows(neighbors, painted, step) }
+
+  if painted[field] is not none { return none }
+  for first in neighbors.of[field] {
+    for second in neighbors.of[field] {
+      pair = pair_of(neighbors, painted, first, second) else continue
+      left = neighbors.free_paints(painted, field)
+        .filter(paint => paint != pair.paints.0 and paint != pair.paints.1)
+      if left is [paint] { return Step { field, paint, pair } }
+    }
+  }
+
+  none
+}
+
+// Uses a pair only when elimination is stuck. It looks beside the last step first, so that the
+// key's numbers make trails that are easy to follow.
 fn next_step(neighbors: Neighbors, painted: [Paint?], last: Step?) -> Step? {
   require painted.size == neighbors.of.size
   require if last is some(step) { step.field < painted.size }
@@ -74,10 +127,16 @@ fn next_step(neighbors: Neighbors, painted: [Paint?], last: Step?) -> Step? {
     if by_elimination(neighbors, painted, field) is some(step) { return step }
   }
 
+  for field in 0..painted.size {
+    if by_pair(neighbors, painted, field) is some(step) { return step }
+  }
+
   none
 }
 
 pub data Solution { answer: List<Paint?>, steps: List<Step> }
+
+pub fn Solution.pair_count(self) -> Size { @steps.count(step => step.pair is not none) }
 
 // Returns none if it gets stuck.
 pub fn solve(neighbors: Neighbors, clues: [Paint?]) -> Solution? {

@@ -8,6 +8,39 @@ test "one forced field forces the next" {
   }
 }
 
+// Fields 1 and 2 can only be red or blue. Field 0 borders both, and it settles field 3, then
+// field 7, and so the pair.
+const around_a_pair: List<(Size, Size)> = [
+  (0, 1),
+  (0, 2),
+  (0, 4),
+  (1, 4),
+  (1, 5),
+  (2, 4),
+  (2, 5),
+  (3, 0),
+  (3, 4),
+  (3, 6),
+  (3, 7),
+  (7, 1),
+  (7, 0),
+  (7, 4),
+]
+
+test "a pair uses up two paints" {
+  neighbors = maps.with_borders(8, around_a_pair + [(1, 2)])
+  solution = solve(neighbors, painting("....gyr.")) else panic("it's stuck")
+  pair = Pair { first: 1, second: 2, paints: (:red, :blue) }
+  expect solution.steps[0] == Step { field: 0, paint: :yellow, pair }
+  expect solution.answer == painting("ybrbgyrr")
+  expect solution.pair_count() == 1
+}
+
+test "two fields that don't border each other are no pair" {
+  neighbors = maps.with_borders(8, around_a_pair)
+  expect next_step(neighbors, painting("....gyr."), none) is none
+}
+
 test "it doesn't guess between two paints" {
   expect solve(maps.with_borders(3, [(0, 1), (0, 2)]), painting(".rg")) is none
 }
