@@ -1,0 +1,122 @@
+// A farm whose fields are clear enough to print, and which of them share a border. The polygons
+// here are the very ones that get drawn, so what's solved is what the child sees.
+import ./paints { Neighbors }
+import ./shapes { Point, Polygon, Side, mm }
+
+// The part of the page that a farm has to fit in.
+pub const width = 180 * mm
+pub const height = 170 * mm
+
+pub const shortest_border = 5 * mm
+const narrowest_gap = 4 * mm   // This is between a corner and any side that doesn't end there.
+pub const label_room = 4 * mm  // The key needs a circle of this radius for a field's number.
+const sharpest_cosine = 0.8    // Sides that part at under 37 degrees look like one for too long.
+
+pub type Flaw = off_the_page | short_border | overlap | narrow_gap | sharp_corner | cramped_field
+
+pub type Farm { pub readonly fields: List<Polygon> }
+  // No border is under 5 mm.
+  claim every field in @fields {
+    every side in field.sides() { side.length_squared() >= 50 * 50 }
+  }
+
+// Fails with a Flaw unless anyone can see which of the fields are neighbors.
+pub fn Farm.new(take fields: List<Polygon>) -> Farm {
+  if not fields.all(field => field.corners.all(is_on_the_page)) { fail Flaw.off_the_page }
+  if fields.any(field => field.sides().any(is_too_short)) { fail Flaw.short_border }
+
+  sides = fields.flat_map(field => field.sides())
+  for at, side in sides {
+    for other in sides[..at] {
+      if flaw_between(side, other) is some(flaw) { fail flaw }
+    }
+  }
+
+  if not fields.all(has_room_for_label) { fail Flaw.cramped_field }
+  Farm { fields }
+}
+
+fn is_on_the_page(corner: Point) -> Bool { 0 <= corner.x <= width and 0 <= corner.y <= height }
+
+pub fn is_too_short(side: Side) -> Bool {
+  side.length_squared() < shortest_border * shortest_border
+}
+
+// Two sides may be one border seen from its two fields, or part clearly from a corner, or keep well
+// apart. So fields can't run along each other anywhere but on a side that they both have.
+fn flaw_between(a: Side, b: Side) -> Flaw? {
+  if a == b.reversed() { return none }
+  if a == b or a.crosses(b) { return :overlap }
+  if comes_near(a, b) or comes_near(b, a) { return :narrow_gap }
+
+  for one in [a, a.reversed()] {
+    for other in [b, b.reversed()] {
+      if one.from == other.from and cosine(one, other) > sharpest_cosine { return :sharp_corner }
+    }
+  }
+
+  none
+}
+
+fn comes_near(side: Side, other: Side) -> Bool {
+  [other.from, other.to].any(
+    corner => not side.ends_at(corner) and side.distance_to(corner) < F64(narrowest_gap)
+  )
+}
+
+fn cosine(a: Side, b: Side) -> F64 {
+  a.vector().dot(b.vector()) / (a.vector().length() * b.vector().length())
+}
+
+fn has_room_for_label(field: Polygon) -> Bool {
+  if field.area() <= 0.0 { return false }
+  center = field.center()
+  field.sides().all(side => side.hand(center) == 1 and side.distance_to(center) >= F64(label_room))
+}
+
+// The fields have a whole side in common. A corner in common isn't enough.
+spec fn have_common_side(a: Polygon, b: Polygon) -> Bool {
+  any one in a.sides() {
+    any other in b.sides() { one.from == other.to and one.to == other.from }
+  }
+}
+
+fn share_border(a: Polygon, b: Polygon) -> Bool {
+  claim result == have_common_side(a, b)
+
+  others = b.sides()
+  a.sides().any(side => others.has(side.reversed()))
+}
+
+pub fn Farm.neighbors(self) -> Neighbors {
+  claim result.of.size == @fields.size
+  claim every a in 0..@fields.size {
+    every b in 0..a {
+      result.of[a].has(b) == have_common_side(@fields[a], @fields[b])
+    }
+  }
+
+  var neighbors = Neighbors.new(@fields.size)
+  for a in 0..@fields.size {
+    invariant neighbors.of.size == @fields.size
+    invariant every x in 0..@fields.size {
+      every y in 0..x {
+        neighbors.of[x].has(y) == (x < a and have_common_side(@fields[x], @fields[y]))
+      }
+    }
+
+    for b in 0..a {
+      invariant neighbors.of.size == @fields.size
+      invariant every x in 0..@fields.size {
+        every y in 0..x {
+          neighbors.of[x].has(y)
+            == ((x < a or (x == a and y < b)) and have_common_side(@fields[x], @fields[y]))
+        }
+      }
+
+      if share_border(@fields[a], @fields[b]) { neighbors.add_border(a, b) }
+    }
+  }
+
+  neighbors
+}

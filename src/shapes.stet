@@ -1,0 +1,76 @@
+// Points, sides and polygons on the page. The unit is a tenth of a millimeter, and y points down.
+// Points are whole numbers, so two fields either have a corner in common or plainly don't.
+import vectors { Vec2, vec2 }
+
+pub const mm = 10
+
+pub type Coordinate = Int where -10_000 <= it <= 10_000  // A meter each way is more than any page.
+pub data Point { x: Coordinate, y: Coordinate }
+pub data Side { from: Point, to: Point }
+
+pub fn Point.vector(self) -> Vec2<F64> { vec2(F64(@x), F64(@y)) }
+
+pub fn Point.nearest(place: Vec2<F64>) -> Point {
+  Point { x: nearest_coordinate(place.x), y: nearest_coordinate(place.y) }
+}
+
+fn nearest_coordinate(value: F64) -> Coordinate {
+  value.round().to_int(-10_000, 10_000) else panic("a point is far off the page")
+}
+
+pub fn Side.reversed(self) -> Side { Side { from: @to, to: @from } }
+pub fn Side.vector(self) -> Vec2<F64> { @to.vector() - @from.vector() }
+pub fn Side.ends_at(self, point: Point) -> Bool { @from == point or @to == point }
+
+pub fn Side.length_squared(self) -> Int {
+  (@to.x - @from.x) * (@to.x - @from.x) + (@to.y - @from.y) * (@to.y - @from.y)
+}
+
+// Returns 1 for a point on the right of someone who walks along the side, -1 for one on their left,
+// and 0 for one in line.
+pub fn Side.hand(self, point: Point) -> Int {
+  ((@to.x - @from.x) * (point.y - @from.y) - (@to.y - @from.y) * (point.x - @from.x)).sign()
+}
+
+// Sides that only touch don't cross.
+pub fn Side.crosses(self, other: Side) -> Bool {
+  @hand(other.from) * @hand(other.to) < 0 and other.hand(@from) * other.hand(@to) < 0
+}
+
+pub fn Side.distance_to(self, point: Point) -> F64 {
+  require @from != @to
+
+  offset = point.vector() - @from.vector()
+  along = (offset.dot(@vector()) / F64(@length_squared())).clamp(0.0, 1.0)
+  (offset - @vector().scale(along)).length()
+}
+
+// The corners go clockwise, so the inside is on the right of each side.
+pub data Polygon { corners: List<Point> }
+
+pub fn Polygon.sides(self) -> List<Side> {
+  List.filled_by(@corners.size, at => Side {
+    from: @corners[at],
+    to: @corners[(at + 1) % @corners.size],
+  })
+}
+
+// It's negative if the corners go the wrong way round.
+pub fn Polygon.area(self) -> F64 {
+  @sides().sum(side => side.from.vector().cross(side.to.vector())) / 2.0
+}
+
+pub fn Polygon.perimeter(self) -> F64 { @sides().sum(side => side.vector().length()) }
+
+// The center of gravity.
+pub fn Polygon.center(self) -> Point {
+  require @area() > 0.0
+
+  var moment = Vec2.zero<F64>()
+  for side in @sides() {
+    (from, to) = (side.from.vector(), side.to.vector())
+    moment += (from + to).scale(from.cross(to))
+  }
+
+  Point.nearest(moment.scale(1.0 / (6.0 * @area())))
+}
