@@ -22,3 +22,14 @@ pub fn staggered(shift: Int) -> List<Polygon> {
   for edit field in fields { field.corners.dedup() }
   fields
 }
+
+// Returns true if the fields fill one outline, with no holes and no loose ends: the sides that only
+// one field has make a single loop.
+pub fn fit_together(fields: [Polygon]) -> Bool {
+  sides = fields.flat_map(field => field.sides())
+  var outer = sides.filter(side => not sides.has(side.reversed()))
+  var last = outer.pop() else return false
+  start = last.from
+  while outer.find_where(side => side.from == last.to) is some(at) { last = outer.remove(at) }
+  outer.is_empty() and last.to == start
+}

@@ -74,3 +74,10 @@ pub fn Polygon.center(self) -> Point {
 
   Point.nearest(moment.scale(1.0 / (6.0 * @area())))
 }
+
+// Moves each corner. Corners that land on the same point become one.
+pub fn Polygon.move_corners(edit self, destination: fn(Point) -> Point) {
+  for edit corner in @corners { corner = destination(corner) }
+  @corners.dedup()
+  if @corners.size > 1 and @corners.first() == @corners.last() { _ = @corners.pop() }
+}
