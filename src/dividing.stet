@@ -9,7 +9,7 @@ import ./shapes { Point, Polygon, Side, mm }
 
 const margin = 5.0 * F64(mm)  // This leaves room to bend and mend the outline.
 const outline_corners = 11
-const hedges_tried = 10  // More would make the fields more alike, and fewer would leave slivers.
+const hedges_tried = 16  // More would make the fields more alike, and fewer would leave slivers.
 
 pub fn divide(field_count: Size, edit rng: Rng) -> List<Polygon> {
   require field_count >= 1
@@ -49,14 +49,16 @@ data End { side_index: Size, side: Side, point: Point }
 // A way to put a hedge across a field, and the two fields that it makes.
 data Hedge { ends: [End; 2], parts: [Polygon; 2] }
 
+fn Hedge.length(self) -> F64 { (@ends[0].point.vector() - @ends[1].point.vector()).length() }
+
 fn split(edit fields: List<Polygon>, index: Size, edit rng: Rng) {
   var hedges = List<Hedge>()
   while hedges.size < hedges_tried {
     if try_hedge(fields[index], edit rng) is some(hedge) { hedges.push(hedge) }
   }
 
-  best = hedges.max_by(hedge => min(roundness(hedge.parts[0]), roundness(hedge.parts[1])))
-    else panic("some hedges were tried")
+  // The shortest hedge meets the old ones most squarely, and leaves the plumpest fields.
+  best = hedges.min_by(hedge => hedge.length()) else panic("some hedges were tried")
   fields[index] = best.parts[0]
   fields.push(best.parts[1])
 
@@ -67,8 +69,6 @@ fn split(edit fields: List<Polygon>, index: Size, edit rng: Rng) {
     }
   }
 }
-
-fn roundness(field: Polygon) -> F64 { field.area() / field.perimeter().powi(2) }
 
 // Joins two points that are roughly halfway round the field from each other.
 fn try_hedge(field: Polygon, edit rng: Rng) -> Hedge? {
