@@ -75,7 +75,7 @@ fn has_room_for_label(field: Polygon) -> Bool {
 }
 
 // The fields have a whole side in common. A corner in common isn't enough.
-spec fn have_common_side(a: Polygon, b: Polygon) -> Bool {
+pub spec fn have_common_side(a: Polygon, b: Polygon) -> Bool {
   any one in a.sides() {
     any other in b.sides() { one.from == other.to and one.to == other.from }
   }
