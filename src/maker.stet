@@ -1,0 +1,31 @@
+// Goes from a seed to a finished puzzle.
+import random
+import ./dividing
+import ./farm { Farm }
+import ./mending
+import ./puzzle { Level, Puzzle }
+
+// A smaller farm seldom has a hard puzzle, and a larger one can't keep its borders clear on a page.
+pub type FieldCount = Int where 15 <= it <= 80, "must be from 15 to 80"
+
+// The same recipe always makes the same puzzle.
+pub data Recipe { seed: u64, field_count: FieldCount, level: Level }
+
+// At the worst sizes, about one farm in twenty is good, so it's very unlikely to need them all.
+const farms_tried = 2000
+
+pub type NoPuzzle {}
+
+pub fn make(recipe: Recipe) -> Puzzle {
+  claim if succeeds { result.level == recipe.level }
+
+  var rng = random.new(recipe.seed)
+  for _ in 0..farms_tried {
+    var fields = dividing.divide(recipe.field_count, edit rng)
+    mending.mend(edit fields)
+    land = Farm.new(fields) catch farm.Flaw(_) { continue }
+    if puzzle.try_puzzle(land, recipe.level, edit rng) is some(made) { return made }
+  }
+
+  fail NoPuzzle {}
+}

@@ -1,0 +1,21 @@
+import ./maps
+import ./plots
+
+test "makes a puzzle at the smallest, the usual and the largest size" {
+  field_count = each(15, 30, 80)
+  made = make(Recipe { seed: 7, field_count, level: each(Level.all) })
+  expect made.farm.fields.size == field_count
+  expect plots.fit_together(made.farm.fields)
+}
+
+test "trying every paint in every field finds just the key's answer" {
+  made = make(Recipe { seed: u64(each(0..8)), field_count: 20, level: each(Level.all) })
+  expect maps.answers(made.neighbors, made.clues) == [made.solution.answer]
+}
+
+test "the seed decides the puzzle" {
+  recipe = Recipe { seed: 1, field_count: 20, level: :medium }
+  expect make(recipe).farm.fields == make(recipe).farm.fields
+  expect make(recipe).clues == make(recipe).clues
+  expect make(recipe).farm.fields != make(Recipe { ..recipe, seed: 2 }).farm.fields
+}
