@@ -1,4 +1,4 @@
-import ./plots { polygon, rectangle, staggered }
+import ./plots { polygon, staggered }
 
 test "fields that meet at a point aren't neighbors" {
   expect Farm.new(staggered(0)).neighbors().of == [[1, 2], [0, 3], [0, 3], [1, 2]]
@@ -10,16 +10,16 @@ test "a border of 5 mm counts, and a shorter one is refused" {
 }
 
 test "fields that nearly touch, or touch along part of a side, are refused" {
-  field = rectangle(0, 0, 300, 300)
-  expect Farm.new([field, rectangle(339, 0, 600, 300)]) fails Flaw.narrow_gap
-  expect Farm.new([field, rectangle(300, 100, 600, 200)]) fails Flaw.narrow_gap
-  expect Farm.new([field, rectangle(340, 0, 600, 300)]).neighbors().of == [[], []]
+  field = Polygon.rectangle(0, 0, 300, 300)
+  expect Farm.new([field, Polygon.rectangle(339, 0, 600, 300)]) fails Flaw.narrow_gap
+  expect Farm.new([field, Polygon.rectangle(300, 100, 600, 200)]) fails Flaw.narrow_gap
+  expect Farm.new([field, Polygon.rectangle(340, 0, 600, 300)]).neighbors().of == [[], []]
 }
 
 test "fields that overlap are refused" {
-  field = rectangle(0, 0, 300, 300)
+  field = Polygon.rectangle(0, 0, 300, 300)
   expect Farm.new([field, field]) fails Flaw.overlap
-  expect Farm.new([field, rectangle(150, 150, 450, 450)]) fails Flaw.overlap
+  expect Farm.new([field, Polygon.rectangle(150, 150, 450, 450)]) fails Flaw.overlap
 }
 
 test "a thin wedge is refused" {
@@ -27,7 +27,7 @@ test "a thin wedge is refused" {
 }
 
 test "a field has to have room for its number, and be on the page" {
-  expect Farm.new([rectangle(0, 0, 300, 78)]) fails Flaw.cramped_field
-  expect Farm.new([rectangle(300, 0, 0, 300)]) fails Flaw.cramped_field
-  expect Farm.new([rectangle(1500, 0, 1801, 300)]) fails Flaw.off_the_page
+  expect Farm.new([Polygon.rectangle(0, 0, 300, 78)]) fails Flaw.cramped_field
+  expect Farm.new([Polygon.rectangle(300, 0, 0, 300)]) fails Flaw.cramped_field
+  expect Farm.new([Polygon.rectangle(1500, 0, 1801, 300)]) fails Flaw.off_the_page
 }

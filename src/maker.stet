@@ -11,6 +11,11 @@ pub type FieldCount = Int where 15 <= it <= 80, "must be from 15 to 80"
 // The same recipe always makes the same puzzle.
 pub data Recipe { seed: u64, field_count: FieldCount, level: Level }
 
+// The options that make this puzzle again.
+pub fn Recipe.options(self) -> Text {
+  "--seed {@seed} --fields {@field_count} --level {@level.name}"
+}
+
 // At the worst sizes, about one farm in twenty is good, so it's very unlikely to need them all.
 const farms_tried = 2000
 

@@ -43,7 +43,12 @@ pub fn has_clash(neighbors: Neighbors, painted: [Paint?]) -> Bool {
 // Lists the ways to finish a sheet by trying every paint in every blank field. It stops at two.
 pub fn answers(neighbors: Neighbors, painted: [Paint?]) -> List<List<Paint?>> {
   if has_clash(neighbors, painted) { return [] }
-  blank = painted.find(none) else return [copy painted]
+
+  // The order doesn't change what's found, but the most hemmed-in field reaches a clash soonest.
+  blanks = List.filled_by(painted.size, field => field).filter(field => painted[field] is none)
+  blank = blanks.max_by(
+    field => Paint.all.count(paint => neighbors.of[field].any(other => painted[other] == paint))
+  ) else return [copy painted]
 
   var found = List<List<Paint?>>()
   for paint in Paint.all {

@@ -5,19 +5,15 @@ pub fn polygon(corners: [(Int, Int)]) -> Polygon {
   Polygon { corners: corners.map(((x, y)) => Point { x, y }) }
 }
 
-pub fn rectangle(left: Int, top: Int, right: Int, bottom: Int) -> Polygon {
-  polygon([(left, top), (right, top), (right, bottom), (left, bottom)])
-}
-
 // Two rows of two fields. The lower row's hedge is `shift` to the right of the upper row's, so
 // fields 1 and 2 share a border of that length.
 pub fn staggered(shift: Int) -> List<Polygon> {
   hedge = 400 + shift
   var fields: List<Polygon> = [
-    rectangle(100, 100, 400, 400),
+    Polygon.rectangle(100, 100, 400, 400),
     polygon([(400, 100), (700, 100), (700, 400), (hedge, 400), (400, 400)]),
     polygon([(100, 400), (400, 400), (hedge, 400), (hedge, 700), (100, 700)]),
-    rectangle(hedge, 400, 700, 700),
+    Polygon.rectangle(hedge, 400, 700, 700),
   ]
   for edit field in fields { field.corners.dedup() }
   fields

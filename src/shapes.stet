@@ -48,6 +48,11 @@ pub fn Side.distance_to(self, point: Point) -> F64 {
 // The corners go clockwise, so the inside is on the right of each side.
 pub data Polygon { corners: List<Point> }
 
+pub fn Polygon.rectangle(left: Int, top: Int, right: Int, bottom: Int) -> Polygon {
+  corners = [(left, top), (right, top), (right, bottom), (left, bottom)]
+  Polygon { corners: corners.map(((x, y)) => Point { x, y }) }
+}
+
 pub fn Polygon.sides(self) -> List<Side> {
   List.filled_by(@corners.size, at => Side {
     from: @corners[at],

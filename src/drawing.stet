@@ -1,0 +1,85 @@
+// The parts that the sheet and the key have in common. Lengths are in tenths of a millimeter.
+import markup
+import ./farm { Farm }
+import ./paints { Paint }
+import ./shapes { Polygon }
+
+// Each paint has a hatching that survives a photocopier, and that a child can draw with a pencil.
+// The strokes are thin, so that nobody takes one for a border.
+table Look | color: Str | ink: Str  | hatching: Str | strokes: Str {
+  red      | "#f58f84"  | "#9c1f1a" | "stripes"     | "M-8 8L8 -8M0 32L32 0M24 40L40 24"
+  yellow   | "#ffe680"  | "#8a6400" | "dots"        | "M7 8a1.5 1.5 0 1 0 0 -.1M23 24a1.5 1.5 0 1 0 0 -.1"
+  green    | "#a5d98b"  | "#2b6b24" | "crosses"     | "M16 8V24M8 16H24"
+  blue     | "#9ccbf5"  | "#17549c" | "waves"       | "M-16 16q8 12 16 0t16 0t16 0t16 0"
+}
+
+table look_of(paint: Paint) -> Look {
+  :red    => :red
+  :yellow => :yellow
+  :green  => :green
+  :blue   => :blue
+}
+
+fn pattern(paint: Paint) -> Html {
+  look = look_of(paint)
+  """
+    <pattern id="{paint.name}" width="32" height="32" patternUnits="userSpaceOnUse">
+    <rect width="32" height="32" fill="{look.color}"/>
+    <path d="{look.strokes}" fill="none" stroke="{look.ink}" stroke-width="3.5" stroke-linecap="round"/>
+    </pattern>
+
+    """
+}
+
+// A page of 190 by 250 mm, which prints at full size on both A4 and Letter paper.
+pub fn page(title: Str, subtitle: Str, body: [Html]) -> Text {
+  patterns = Paint.all.map(pattern)
+  svg: Html = """
+    <svg xmlns="http://www.w3.org/2000/svg" width="190mm" height="250mm" viewBox="0 0 1900 2500" font-family="Verdana, 'DejaVu Sans', sans-serif" fill="#26301f">
+    <title>{title}</title>
+    <defs>
+    {patterns}</defs>
+    <rect width="1900" height="2500" fill="white"/>
+    <text x="950" y="105" font-size="84" font-weight="bold" text-anchor="middle">{title}</text>
+    <text x="950" y="180" font-size="40" text-anchor="middle">{subtitle}</text>
+    {Html.join(body)}</svg>
+
+    """
+  svg.xml()
+}
+
+// A line of text, which starts at `x` and stands on `y`.
+pub fn words(x: Int, y: Int, size: Int, text: Str) -> Html {
+  "<text x='{x}' y='{y}' font-size='{size}'>{text}</text>\n"
+}
+
+pub fn field(shape: Polygon, paint: Paint?) -> Html {
+  points = shape.corners.map(corner => "{corner.x},{corner.y}").join(" ")
+  fill = if paint is some(given) { "url(#{given.name})" } else { "white" }
+  "<polygon points='{points}' fill='{fill}' stroke='#26301f' stroke-width='8' stroke-linejoin='round'/>\n"
+}
+
+pub fn box(left: Int, top: Int, width: Int, height: Int, paint: Paint?) -> Html {
+  field(Polygon.rectangle(left, top, left + width, top + height), paint)
+}
+
+// `labels` go on top of the fields, in the farm's own coordinates.
+pub fn map(land: Farm, painted: [Paint?], labels: [Html]) -> Html {
+  require painted.size == land.fields.size
+
+  fields = List.filled_by(painted.size, at => field(land.fields[at], painted[at]))
+  "<g id='farm' transform='translate(50 220)'>\n{fields}{Html.join(labels)}</g>\n"
+}
+
+// The four paints in a row, under the farm.
+pub fn legend() -> Html {
+  var parts = List<Html>()
+  for at, paint in Paint.all {
+    left = 70 + 460 * at
+    parts.push(box(left, 1960, 128, 96, paint))
+    parts.push(words(left + 155, 2000, 40, paint.name))
+    parts.push(words(left + 155, 2046, 34, look_of(paint).hatching))
+  }
+
+  Html.join(parts)
+}

@@ -1,0 +1,44 @@
+// These tests run the real main on a simulated machine.
+import server/scenarios { CommandResult, read_file, run_command }
+import ./reader
+
+fn with_tool(scene: fn()) { scenarios.run(main, autostart: false, files: [], scene) }
+
+test "it prints a sheet, and the options that make it again" with scenarios {
+  with_tool(() => {
+    first = run_command("")
+    expect first.exit_code == 0 and reader.patches(first.stdout).size == 30
+    (name, some(options)) = first.stderr.trim().cut(':') else panic("there are no options")
+    expect reader.texts(first.stdout)[0] == name
+    expect run_command(options.trim()) == first
+  })
+}
+
+test "it saves the sheet that it would print" with scenarios {
+  with_tool(() => {
+    printed = run_command("--seed 5 --fields 16 --level easy")
+    expect reader.patches(printed.stdout).size == 16
+    expect run_command("-s 5 -n 16 -l easy -o sheet.svg")
+      == CommandResult { stderr: printed.stderr }
+    expect read_file("sheet.svg") == printed.stdout
+  })
+}
+
+test "a wrong option exits with 2" with scenarios {
+  with_tool(() => {
+    expect run_command("--fields {each(14, 81)}") == CommandResult {
+      exit_code: 2,
+      stderr: "four-paints: --fields: must be from 15 to 80 (see --help)\n",
+    }
+
+    expect run_command("--level impossible").exit_code == 2
+    expect run_command("--seed=-1").exit_code == 2
+  })
+}
+
+test "a sheet that can't be saved exits with 1" with scenarios {
+  with_tool(() => {
+    result = run_command("--out missing/sheet.svg")
+    expect result.exit_code == 1 and result.stderr.contains("couldn't write the sheet")
+  })
+}
