@@ -1,6 +1,7 @@
 // The command, which reads the options and writes the pages. No other module uses a port.
 import cli
 import io
+import ./key
 import ./maker { FieldCount, Recipe }
 import ./names
 import ./puzzle { Level }
@@ -8,16 +9,33 @@ import ./sheet
 
 const program = "four-paints"
 
-// Makes a map-coloring puzzle as an SVG sheet.
+// Makes a map-coloring puzzle as an SVG sheet, and its key.
 data Options {
   fields: FieldCount = 30,  // how many fields the farm has, from 15 to 80
   level: Level = :medium,   // easy needs only elimination, and the others need pairs too
   seed: u64?,               // which puzzle to make, if not a new one
   out: cli.File?,           // save the sheet here, and don't print it
+  key: cli.File?,           // save the answer here, with the fields numbered in a solving order
 }
 
 Options is cli.Cli {
-  fields as "-n --fields", level as "-l --level", seed as "-s --seed", out as "-o --out"
+  fields as "-n --fields",
+  level as "-l --level",
+  seed as "-s --seed",
+  out as "-o --out",
+  key as "-k --key"
+}
+
+type SameFile {}
+
+SameFile is Shown {
+  fn text(self) -> LogLine { "--key and --out are the same file" }
+}
+
+// Call this after the sheet is saved, since only a file that exists can be known by another name.
+fn save_key(path: Path, sheet_path: Path?, svg: Str) {
+  if sheet_path is some(other) and io.is_same_file(path, other) { fail SameFile {} }
+  io.save_or_print(path, add => add(svg))
 }
 
 fn main() -> u8 {
@@ -31,6 +49,12 @@ fn main() -> u8 {
   name = names.farm_name(recipe)
   io.save_or_print(options.out?.path(), add => add(sheet.draw(name, made))) catch e {
     return io.report(1, "four-paints: couldn't write the sheet: {e}")
+  }
+
+  if options.key is some(file) {
+    save_key(file.path(), options.out?.path(), key.draw(name, recipe.options(), made)) catch e {
+      return io.report(1, "four-paints: couldn't write the key: {e}")
+    }
   }
 
   io.print_error("{name}: {recipe.options()}")

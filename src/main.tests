@@ -42,3 +42,35 @@ test "a sheet that can't be saved exits with 1" with scenarios {
     expect result.exit_code == 1 and result.stderr.contains("couldn't write the sheet")
   })
 }
+
+test "the key belongs to the sheet, even when the seed is new" with scenarios {
+  with_tool(() => {
+    expect run_command("--out sheet.svg --key key.svg").exit_code == 0
+    given = reader.patches(read_file("sheet.svg") else "")
+    solved = reader.patches(read_file("key.svg") else "")
+    expect given.size == 30 and solved.size == 30
+    for at, field in given {
+      expect field.corners == solved[at].corners
+      expect field.paint is none or field.paint == solved[at].paint
+    }
+  })
+}
+
+test "the key never takes the sheet's place" with scenarios {
+  with_tool(() => {
+    result = run_command("--seed 1 --out page.svg --key {each("page.svg", "./page.svg")}")
+    expect result == CommandResult {
+      exit_code: 1,
+      stderr: "four-paints: couldn't write the key: --key and --out are the same file\n",
+    }
+
+    expect read_file("page.svg") == run_command("--seed 1").stdout
+  })
+}
+
+test "a key that can't be saved exits with 1" with scenarios {
+  with_tool(() => {
+    result = run_command("--key missing/key.svg")
+    expect result.exit_code == 1 and result.stderr.contains("couldn't write the key")
+  })
+}

@@ -72,3 +72,36 @@ pub fn neighbors(fields: [Patch]) -> Neighbors {
 
   found
 }
+
+// A number on the key, and the field that it stands in.
+pub data Label { number: Int, field: Size, is_square: Bool }
+
+// Returns the labels in the order of their numbers.
+pub fn labels(svg: Str) -> List<Label> {
+  fields = patches(svg)
+  elements = farm_elements(svg)
+  var found = List<Label>()
+  for at, element in elements {
+    if not element.starts_with("<text") { continue }
+    (x, y) = (number(attribute(element, "x")), number(attribute(element, "y")))
+    expect fields.count(field => is_inside(field, x, y)) == 1
+    found.push(Label {
+      number: texts(element)[0].to_int() else panic("{element} has no number"),
+      field: fields.find_where(field => is_inside(field, x, y)) else panic("it was counted"),
+      is_square: elements[at - 1].starts_with("<rect"),
+    })
+  }
+
+  found.sorted_by(label => label.number)
+}
+
+// A ray from a point inside crosses the outline an odd number of times.
+fn is_inside(field: Patch, x: F64, y: F64) -> Bool {
+  var crossings = 0
+  for at, (x1, y1) in field.corners {
+    (x2, y2) = field.corners[(at + 1) % field.corners.size]
+    if (y1 > y) != (y2 > y) and x < x1 + (x2 - x1) * (y - y1) / (y2 - y1) { crossings += 1 }
+  }
+
+  crossings % 2 == 1
+}

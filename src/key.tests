@@ -1,0 +1,54 @@
+import ./maker { Recipe }
+import ./paints { Neighbors, Paint }
+import ./puzzle { Level }
+import ./reader
+import ./sheet
+
+fn choices(neighbors: Neighbors, painted: [Paint?], field: Size) -> List<Text> {
+  around = neighbors.of[field].filter_map(other => painted[other])
+  Paint.all.filter(paint => not around.has(paint)).map(paint => Text(paint.name))
+}
+
+test "a child with the sheet can follow the key's numbers and words to its answer" {
+  level = each(Level.all)
+  made = maker.make(Recipe { seed: u64(each(4..8)), field_count: each(15, 30, 80), level })
+  svg = draw("Test Farm", "", made)
+  fields = reader.patches(sheet.draw("Test Farm", made))
+  neighbors = reader.neighbors(fields)
+  labels = reader.labels(svg)
+  var painted = fields.map(field => field.paint)
+
+  for at, label in labels {
+    expect label.number == at + 1 and painted[label.field] is none
+    var left = choices(neighbors, painted, label.field)
+    notes = reader.texts(svg).filter(line => line.starts_with("For {label.number}:"))
+    expect notes.size == if label.is_square { 1 } else { 0 }
+
+    for note in notes {
+      // The pair is really needed, since no field can be painted without one.
+      expect labels[at..].all(later => choices(neighbors, painted, later.field).size > 1)
+
+      note_words = note.replace(",", "").words().map(word => Text(word))
+      [a, b] = note_words.filter_map(word => word.to_int()).map(number => labels[number - 1].field)
+        else panic("{note} doesn't name two fields")
+      both = note_words.filter(word => Paint.from_name(word) is not none)
+      expect neighbors.of[label.field].has(a) and neighbors.of[label.field].has(b)
+      expect neighbors.of[a].has(b) and both.size == 2
+      expect choices(neighbors, painted, a) == both and choices(neighbors, painted, b) == both
+      left.retain(paint => not both.has(paint))
+      expect note.ends_with("That leaves {left.join(" ")}.")
+    }
+
+    expect left.size == 1
+    painted[label.field] = Paint.from_name(left[0])
+  }
+
+  expect not painted.has(none)
+  expect painted == reader.patches(svg).map(field => field.paint)
+  squares = labels.count(label => label.is_square)
+  expect match level {
+    :easy => squares == 0
+    :medium => 1 <= squares <= 2
+    :hard => 3 <= squares <= 6
+  }
+}
