@@ -45,6 +45,7 @@ test "a child with the sheet can follow the key's numbers and words to its answe
 
   expect not painted.has(none)
   expect painted == reader.patches(svg).map(field => field.paint)
+  expect not labels[0].is_square
   squares = labels.count(label => label.is_square)
   expect match level {
     :easy => squares == 0

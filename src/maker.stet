@@ -16,8 +16,8 @@ pub fn Recipe.options(self) -> Text {
   "--seed {@seed} --fields {@field_count} --level {@level.name}"
 }
 
-// At the worst sizes, about one farm in twenty is good, so it's very unlikely to need them all.
-const farms_tried = 2000
+// The rarest puzzle is a hard one with 15 fields, which about one farm in 150 has.
+const farms_tried = 10_000
 
 pub type NoPuzzle {}
 

@@ -41,6 +41,9 @@ pub type Puzzle {
   // It's as hard as its level says.
   claim @level.fewest_pairs <= @solution.pair_count() <= @level.most_pairs
 
+  // There's an easy way in.
+  claim @solution.steps.first() is some(opening) and opening.pair is none
+
 // A child who keeps the rules is never marked wrong by the key.
 pub proof fn has_one_answer(puzzle: Puzzle, attempt: [Paint?]) {
   require completes(puzzle.neighbors, puzzle.clues, attempt)
@@ -69,6 +72,7 @@ pub fn try_puzzle(land: Farm, level: Level, edit rng: Rng) -> Puzzle? {
 
     if 2 * blank_count(clues) <= clues.size { continue }
     if not (level.fewest_pairs <= solution.pair_count() <= level.most_pairs) { continue }
+    if not (solution.steps.first() is some(opening) and opening.pair is none) { continue }
     if best is some(rival) and blank_count(rival.clues) >= blank_count(clues) { continue }
     best = Puzzle { farm: land, neighbors, level, clues, solution }
   }
