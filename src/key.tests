@@ -13,7 +13,7 @@ test "a child with the sheet can follow the key's numbers and words to its answe
   level = each(Level.all)
   made = maker.make(Recipe { seed: u64(each(4..8)), field_count: each(15, 30, 80), level })
   svg = draw("Test Farm", "", made)
-  fields = reader.patches(sheet.draw("Test Farm", made))
+  fields = reader.patches(sheet.draw("Test Farm", "", made))
   neighbors = reader.neighbors(fields)
   labels = reader.labels(svg)
   var painted = fields.map(field => field.paint)

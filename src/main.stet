@@ -47,7 +47,10 @@ fn main() -> u8 {
   }
 
   name = names.farm_name(recipe)
-  io.save_or_print(options.out?.path(), add => add(sheet.draw(name, made))) catch e {
+  io.save_or_print(
+    options.out?.path(),
+    add => add(sheet.draw(name, recipe.options(), made)),
+  ) catch e {
     return io.report(1, "four-paints: couldn't write the sheet: {e}")
   }
 

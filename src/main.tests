@@ -11,6 +11,7 @@ test "it prints a sheet, and the options that make it again" with scenarios {
     (name, some(options)) = first.stderr.trim().cut(':') else panic("there are no options")
     expect reader.texts(first.stdout)[0] == name
     expect run_command(options.trim()) == first
+    expect first.stdout.contains("<desc>{options.trim()}</desc>")
   })
 }
 

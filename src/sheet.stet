@@ -3,11 +3,14 @@ import markup
 import ./drawing { box, words }
 import ./puzzle { Puzzle }
 
-pub fn draw(name: Str, made: Puzzle) -> Text {
+// `options` aren't shown. They're kept in the file so that a lost key can be made again.
+pub fn draw(name: Str, options: Str, made: Puzzle) -> Text {
+  description: Html = "<desc>{options}</desc>\n"
   drawing.page(
     name,
     "Paint every white field. There is just one way, and you never need to guess.",
     [
+      description,
       drawing.map(made.farm, made.clues, []),
       drawing.legend(),
       rules(),

@@ -10,7 +10,7 @@ test "what's drawn has clear borders, few clues and one answer" {
     level: each(Level.all),
   })
 
-  fields = reader.patches(draw("Test Farm", made))
+  fields = reader.patches(draw("Test Farm", "--seed 1", made))
   clues = fields.map(field => field.paint)
   expect 2 * clues.count(clue => clue is not none) < fields.size
   expect maps.answers(reader.neighbors(fields), clues) == [made.solution.answer]
@@ -19,7 +19,7 @@ test "what's drawn has clear borders, few clues and one answer" {
 test "it has no numbers, and explains pairs only if they're needed" {
   level = each(Level.all)
   made = maker.make(Recipe { seed: 1, field_count: 20, level })
-  text = reader.texts(draw("Test Farm", made)).join(" ")
+  text = reader.texts(draw("Test Farm", "--seed 1", made)).join(" ")
   expect text.starts_with("Test Farm")
   expect not text.bytes.any(byte => byte.is_digit())
   expect text.contains("the same two paints") == (level != :easy)
