@@ -5,6 +5,8 @@
   have the same two paints, they use up both, so a field that borders the two of them has neither.
   No puzzle needs longer chains, or notes that are carried from one step to the next.
 - **How short is "too short to see clearly"?** Taken as under 5 mm on the printed page.
+- **How big may a farm be?** The spec gives no sizes. It's 15 to 80 fields, on one page. Smaller
+  farms almost never have a hard puzzle that's mostly blank, and larger ones are too cramped.
 
 ## Rules that must always hold
 1. Fields that share a border never have the same paint. Meeting at a point doesn't count.
@@ -14,3 +16,15 @@
 4. I can see whether two fields are neighbors: no border is too short, and no gap too narrow.
 5. Most of the fields are left for me to paint.
 6. I can do the puzzle from a black and white copy, since each paint has its own hatching.
+
+## Other rules
+- A border of up to 2 mm is shrunk to a point, so its fields stop being neighbors. It's lengthened
+  to about 6.5 mm if it's longer, if more than four sides would meet there, or if it's a triangle's.
+- The farm's outer sides are held to the same 5 mm as its borders.
+- The key uses a pair only when no field can be painted by elimination.
+- In the key, the given fields have no number, and a step that needs a pair has a square one.
+- Both pages have the farm's name, which comes from the options. Two farms may get the same name.
+- The sheet's file has its options in a `<desc>`, which isn't printed.
+- Existing files are replaced. The sheet is written first, and stays if the key can't be. The key is
+  refused if `--key` and `--out` are the same file.
+- It exits with 2 for a wrong option, and with 1 if it can't write a page or finds no puzzle.
