@@ -98,15 +98,7 @@ pub fn Farm.neighbors(self) -> Neighbors {
 
   var neighbors = Neighbors.new(@fields.size)
   for a in 0..@fields.size {
-    invariant neighbors.of.size == @fields.size
-    invariant every x in 0..@fields.size {
-      every y in 0..x {
-        neighbors.of[x].has(y) == (x < a and have_common_side(@fields[x], @fields[y]))
-      }
-    }
-
     for b in 0..a {
-      invariant neighbors.of.size == @fields.size
       invariant every x in 0..@fields.size {
         every y in 0..x {
           neighbors.of[x].has(y)

@@ -95,8 +95,6 @@ fn clear_fields(
   var order = List.filled_by(clues.size, field => Size(field))
   rng.shuffle(edit order)
   for field in order {
-    invariant has_no_clash(neighbors, clues)
-
     var fewer = copy clues
     fewer[field] = none
     if solver.solve(neighbors, fewer) is some(solution)

@@ -149,6 +149,7 @@ pub fn solve(neighbors: Neighbors, clues: [Paint?]) -> Solution? {
 
   var painted = copy clues, steps = List<Step>()
   while painted.has(none) {
+    // A step only uses a paint that no neighbor has, so the finished sheet needs no check.
     invariant has_no_clash(neighbors, painted)
     invariant is_in_order(neighbors, clues, steps) and after(clues, steps) == painted
     invariant every field, clue in clues { clue is none or painted[field] == clue }
