@@ -35,8 +35,8 @@ to a hard one three to six times.
 
 ## What's proved
 For every puzzle that's made:
-- Two fields are neighbors exactly when their outlines have a side in common. Listing an outline's
-  sides from its corners is only tested.
+- Two fields are neighbors exactly when their outlines have a side in common. The sides join each
+  corner to the next, and the last to the first. Fields that only meet at a point aren't neighbors.
 - The answer paints every field, keeps the given ones, and has no neighbors that match.
 - No other coloring does that.
 - Each of the key's steps follows from the given fields and the earlier steps, by elimination or by

@@ -81,6 +81,31 @@ pub spec fn have_common_side(a: Polygon, b: Polygon) -> Bool {
   }
 }
 
+// The fields have two corners in common, which are at least 5 mm apart.
+pub spec fn meet_at_two_corners(a: Polygon, b: Polygon) -> Bool {
+  any one in a.corners {
+    any other in a.corners {
+      b.corners.has(one)
+        and b.corners.has(other)
+        and (one.x - other.x).power(2) + (one.y - other.y).power(2) >= 50 * 50
+    }
+  }
+}
+
+pub proof fn border_has_two_ends(land: Farm, a: Size, b: Size) {
+  require a < land.fields.size, b < land.fields.size
+  require have_common_side(land.fields[a], land.fields[b])
+  claim meet_at_two_corners(land.fields[a], land.fields[b])
+
+  prove every side in land.fields[a].sides() {
+    land.fields[a].corners.has(side.from) and land.fields[a].corners.has(side.to)
+  }
+
+  prove every side in land.fields[b].sides() {
+    land.fields[b].corners.has(side.from) and land.fields[b].corners.has(side.to)
+  }
+}
+
 fn share_border(a: Polygon, b: Polygon) -> Bool {
   claim result == have_common_side(a, b)
 

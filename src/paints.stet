@@ -43,6 +43,7 @@ pub spec fn has_no_clash(neighbors: Neighbors, painted: [Paint?]) -> Bool {
 // Returns true if a neighbor of the field already has this paint.
 pub fn Neighbors.rules_out(self, painted: [Paint?], field: Size, paint: Paint) -> Bool {
   require painted.size == @of.size, field < @of.size
+  claim result == any other in @of[field] { painted[other] == paint }
 
   @of[field].any(other => painted[other] == paint)
 }

@@ -59,6 +59,14 @@ pub proof fn borders_never_match(puzzle: Puzzle, a: Size, b: Size) {
   claim puzzle.solution.answer[a] != puzzle.solution.answer[b]
 }
 
+// Fields that only meet at a point are never held to differ.
+pub proof fn a_point_is_no_border(puzzle: Puzzle, a: Size, b: Size) {
+  require a < puzzle.farm.fields.size, puzzle.neighbors.of[a].has(b)
+  claim farm.meet_at_two_corners(puzzle.farm.fields[a], puzzle.farm.fields[b])
+
+  farm.border_has_two_ends(puzzle.farm, a, b)
+}
+
 // Returns the puzzle with the fewest clues out of several, or none if none of them suits the level.
 pub fn try_puzzle(land: Farm, level: Level, edit rng: Rng) -> Puzzle? {
   claim if result is some(puzzle) { puzzle.farm == land and puzzle.level == level }

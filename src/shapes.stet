@@ -23,6 +23,8 @@ pub fn Side.vector(self) -> Vec2<F64> { @to.vector() - @from.vector() }
 pub fn Side.ends_at(self, point: Point) -> Bool { @from == point or @to == point }
 
 pub fn Side.length_squared(self) -> Int {
+  claim result == (@to.x - @from.x).power(2) + (@to.y - @from.y).power(2)
+
   (@to.x - @from.x) * (@to.x - @from.x) + (@to.y - @from.y) * (@to.y - @from.y)
 }
 
@@ -54,6 +56,12 @@ pub fn Polygon.rectangle(left: Int, top: Int, right: Int, bottom: Int) -> Polygo
 }
 
 pub fn Polygon.sides(self) -> List<Side> {
+  // The sides go once round, as a pen would: from each corner to the next, and back to the first.
+  claim result.size == @corners.size
+  claim every at, side in result { side.from == @corners[at] }
+  claim every at in 1..result.size { result[at - 1].to == @corners[at] }
+  claim if result.last() is some(closing) { closing.to == @corners[0] }
+
   List.filled_by(@corners.size, at => Side {
     from: @corners[at],
     to: @corners[(at + 1) % @corners.size],
