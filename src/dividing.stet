@@ -13,6 +13,7 @@ const hedges_tried = 16  // More would make the fields more alike, and fewer wou
 
 pub fn divide(field_count: Size, edit rng: Rng) -> List<Polygon> {
   require field_count >= 1
+  claim result.size == field_count
 
   var fields: List<Polygon> = [outline(edit rng)]
   while fields.size < field_count {

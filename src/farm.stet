@@ -22,6 +22,8 @@ pub type Farm { pub readonly fields: List<Polygon> }
 
 // Fails with a Flaw unless anyone can see which of the fields are neighbors.
 pub fn Farm.new(take fields: List<Polygon>) -> Farm {
+  claim if succeeds { result.fields == fields }
+
   if not fields.all(field => field.corners.all(is_on_the_page)) { fail Flaw.off_the_page }
   if fields.any(field => field.sides().any(is_too_short)) { fail Flaw.short_border }
 

@@ -26,6 +26,18 @@ Options is cli.Cli {
   key as "-k --key"
 }
 
+// The sheet is drawn from a puzzle of the size and the level that were asked for.
+claim before sheet.draw(_, _, made) {
+  any cli.read<Options>(_, _, _, _, _) returned options {
+    made.level == options.level and made.farm.fields.size == options.fields
+  }
+}
+
+// The key is drawn from the same puzzle as the sheet.
+claim before key.draw(_, _, made) {
+  any sheet.draw(_, _, drawn) returned _ { drawn == made }
+}
+
 type SameFile {}
 
 SameFile is Shown {

@@ -25,6 +25,31 @@ test "it saves the sheet that it would print" with scenarios {
   })
 }
 
+test "it makes the level that's asked for, and a medium one if none is" with scenarios {
+  (option, level, fewest_pairs, most_pairs) = each(
+    ("--level easy", "easy", 0, 0),
+    ("--level medium", "medium", 1, 2),
+    ("--level hard", "hard", 3, 6),
+    ("", "medium", 1, 2),
+  )
+  with_tool(() => {
+    result = run_command("--seed 3 --fields 24 --key key.svg {option}")
+    key_page = read_file("key.svg") else panic("there's no key")
+    expect fewest_pairs <= reader.labels(key_page).count(label => label.is_square) <= most_pairs
+
+    options = "--seed 3 --fields 24 --level {level}"
+    name = reader.texts(result.stdout)[0]
+    expect result.stderr == "{name}: {options}\n"
+    expect reader.texts(key_page)[..2] == ["Key to {name}", options]
+  })
+}
+
+test "a run with no seed makes a new puzzle" with scenarios {
+  with_tool(() => {
+    expect reader.patches(run_command("").stdout) != reader.patches(run_command("").stdout)
+  })
+}
+
 test "a wrong option exits with 2" with scenarios {
   with_tool(() => {
     expect run_command("--fields {each(14, 81)}") == CommandResult {

@@ -23,6 +23,7 @@ pub type NoPuzzle {}
 
 pub fn make(recipe: Recipe) -> Puzzle {
   claim if succeeds { result.level == recipe.level }
+  claim if succeeds { result.farm.fields.size == recipe.field_count }
 
   var rng = random.new(recipe.seed)
   for _ in 0..farms_tried {

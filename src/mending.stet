@@ -11,6 +11,8 @@ const repairs_per_field = 10
 // One repair can shorten the next border, and in a crowded spot they may never settle. So this
 // stops after a while, and leaves it to `Farm.new` to judge the result.
 pub fn mend(edit fields: List<Polygon>) {
+  claim fields.size == old fields.size
+
   for _ in 0..repairs_per_field * fields.size {
     sides = fields.flat_map(field => field.sides())
     side = sides.filter(farm.is_too_short).min_by(short => short.length_squared()) else return

@@ -38,8 +38,13 @@ pub type Puzzle {
   // Most fields are blank.
   claim 2 * @clues.count(clue => clue is none) > @clues.size
 
-  // It's as hard as its level says.
-  claim @level.fewest_pairs <= @solution.pair_count() <= @level.most_pairs
+  // It's as hard as its level says. These numbers are the README's, so that a slip in Level's
+  // table can't change the claim too.
+  claim match @level {
+    :easy => @solution.pair_count() == 0
+    :medium => 1 <= @solution.pair_count() <= 2
+    :hard => 3 <= @solution.pair_count() <= 6
+  }
 
   // There's an easy way in.
   claim @solution.steps.first() is some(opening) and opening.pair is none

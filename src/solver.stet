@@ -136,7 +136,11 @@ fn next_step(neighbors: Neighbors, painted: [Paint?], last: Step?) -> Step? {
 
 pub data Solution { answer: List<Paint?>, steps: List<Step> }
 
-pub fn Solution.pair_count(self) -> Size { @steps.count(step => step.pair is not none) }
+pub fn Solution.pair_count(self) -> Size {
+  claim result == @steps.size - @steps.count(step => step.pair is none)
+
+  @steps.count(step => step.pair is not none)
+}
 
 // Returns none if it gets stuck.
 pub fn solve(neighbors: Neighbors, clues: [Paint?]) -> Solution? {

@@ -3,7 +3,7 @@
 set -eu
 
 # Counts the lines that draw the farm, and that have this pattern.
-count() { sed -n "/<g id='farm'/,/<\/g>/p" "$2" | grep -c -- "$1"; }
+count() { sed -n "/<g id='farm'/,/<\/g>/p" "$2" | grep -c -- "$1" || true; }
 
 check() {
   seed=$1 fields=$2 level=$3
@@ -14,6 +14,10 @@ check() {
   [ "$(count '<polygon.*url(' key.svg)" = "$fields" ]
   [ "$(count '<text' key.svg)" = "$blanks" ]
   [ $((2 * blanks)) -gt "$fields" ]
+  case "$level $(count '<rect' key.svg)" in  # A step that needs a pair has a square number.
+    "easy 0" | "medium "[12] | "hard "[3-6]) ;;
+    *) echo "the key doesn't suit the level"; exit 1 ;;
+  esac
 }
 
 for size in $(seq 15 80); do
