@@ -41,6 +41,8 @@ For every puzzle that's made:
 - No other coloring does that.
 - Each of the key's steps follows from the given fields and the earlier steps, by elimination or by
   a pair, and the steps end at the answer.
+- The key uses a pair only when elimination is stuck, and elimination alone can't finish a medium or
+  a hard puzzle in any order.
 
 These are checked on every run, and a farm or a puzzle that fails is thrown away:
 - No border is under 5 mm, more than half of the fields are blank, the first step needs no pair, and

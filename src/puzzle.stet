@@ -4,7 +4,7 @@ import random { Rng }
 import ./coloring
 import ./farm { Farm, have_common_side }
 import ./paints { Neighbors, Paint, has_no_clash }
-import ./solver { Solution, completes }
+import ./solver { Solution, Step, completes }
 
 // A level sets how many of the key's steps use a pair.
 pub table Level | fewest_pairs: Size | most_pairs: Size {
@@ -35,6 +35,9 @@ pub type Puzzle {
   claim solver.is_in_order(@neighbors, @clues, @solution.steps)
   claim solver.after(@clues, @solution.steps) == @solution.answer
 
+  // The key uses a pair only when no field can be painted by elimination.
+  claim solver.uses_pairs_last(@neighbors, @clues, @solution.steps)
+
   // Most fields are blank.
   claim 2 * @clues.count(clue => clue is none) > @clues.size
 
@@ -55,6 +58,17 @@ pub proof fn has_one_answer(puzzle: Puzzle, attempt: [Paint?]) {
   claim attempt == puzzle.solution.answer
 
   solver.leaves_no_choice(puzzle.neighbors, puzzle.clues, puzzle.solution.steps, attempt)
+}
+
+// A medium or a hard puzzle is no easy one in disguise. Elimination alone leaves a field blank,
+// whichever order a child tries.
+pub proof fn only_easy_needs_no_pair(puzzle: Puzzle, attempt: [Step]) {
+  require puzzle.level != :easy, solver.is_in_order(puzzle.neighbors, puzzle.clues, attempt)
+  require every step in attempt { step.pair is none }
+  claim solver.after(puzzle.clues, attempt).has(none)
+
+  (steps, answer) = (puzzle.solution.steps, puzzle.solution.answer)
+  solver.pair_is_needed(puzzle.neighbors, puzzle.clues, steps, answer, attempt)
 }
 
 // The key never shows one paint on both sides of a border.

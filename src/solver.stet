@@ -72,9 +72,29 @@ pub spec fn is_in_order(neighbors: Neighbors, clues: [Paint?], steps: [Step]) ->
   is_in_order(neighbors, clues, earlier) and follows(neighbors, after(clues, earlier), last)
 }
 
+// No field can be painted by elimination.
+spec fn is_stuck(neighbors: Neighbors, painted: [Paint?]) -> Bool {
+  every step: Step {
+    if step.pair is none { not follows(neighbors, painted, step) }
+  }
+}
+
+// A step uses a pair only when elimination is stuck.
+pub spec fn uses_pairs_last(neighbors: Neighbors, clues: [Paint?], steps: [Step]) -> Bool {
+  last = steps.last() else return true
+  earlier = steps[..steps.size - 1]
+  uses_pairs_last(neighbors, clues, earlier)
+    and (last.pair is none or is_stuck(neighbors, after(clues, earlier)))
+}
+
 fn by_elimination(neighbors: Neighbors, painted: [Paint?], field: Size) -> Step? {
   require painted.size == neighbors.of.size, field < painted.size
-  claim if result is some(step) { follows(neighbors, painted, step) }
+  claim if result is some(step) { follows(neighbors, painted, step) and step.pair is none }
+  claim every step: Step {
+    if step.field == field and step.pair is none and follows(neighbors, painted, step) {
+      result is not none
+    }
+  }
 
   if painted[field] is not none { return none }
   [paint] = neighbors.free_paints(painted, field) else return none
@@ -116,6 +136,7 @@ fn next_step(neighbors: Neighbors, painted: [Paint?], last: Step?) -> Step? {
   require painted.size == neighbors.of.size
   require if last is some(step) { step.field < painted.size }
   claim if result is some(step) { follows(neighbors, painted, step) }
+  claim if result is some(step) and step.pair is not none { is_stuck(neighbors, painted) }
 
   if last is some(previous) {
     for field in neighbors.of[previous.field] {
@@ -124,6 +145,10 @@ fn next_step(neighbors: Neighbors, painted: [Paint?], last: Step?) -> Step? {
   }
 
   for field in 0..painted.size {
+    invariant every step: Step {
+      if step.field < field and step.pair is none { not follows(neighbors, painted, step) }
+    }
+
     if by_elimination(neighbors, painted, field) is some(step) { return step }
   }
 
@@ -148,6 +173,7 @@ pub fn solve(neighbors: Neighbors, clues: [Paint?]) -> Solution? {
   claim if result is some(solution) {
     completes(neighbors, clues, solution.answer)
       and is_in_order(neighbors, clues, solution.steps)
+      and uses_pairs_last(neighbors, clues, solution.steps)
       and after(clues, solution.steps) == solution.answer
   }
 
@@ -156,6 +182,7 @@ pub fn solve(neighbors: Neighbors, clues: [Paint?]) -> Solution? {
     // A step only uses a paint that no neighbor has, so the finished sheet needs no check.
     invariant has_no_clash(neighbors, painted)
     invariant is_in_order(neighbors, clues, steps) and after(clues, steps) == painted
+    invariant uses_pairs_last(neighbors, clues, steps)
     invariant every field, clue in clues { clue is none or painted[field] == clue }
 
     step = try next_step(neighbors, painted, steps.last())
@@ -180,5 +207,63 @@ pub proof fn leaves_no_choice(
     earlier = steps[..steps.size - 1]
     leaves_no_choice(neighbors, clues, earlier, answer)
     is_forced(neighbors, after(clues, earlier), last, answer)
+  }
+}
+
+// Each field that's painted in `part` has the same paint in `whole`.
+spec fn is_part_of(part: [Paint?], whole: [Paint?]) -> Bool {
+  part.size == whole.size and every field, paint in part { paint is none or whole[field] == paint }
+}
+
+proof fn keeps_the_clues(neighbors: Neighbors, clues: [Paint?], steps: [Step]) {
+  require is_in_order(neighbors, clues, steps)
+  claim is_part_of(clues, after(clues, steps))
+
+  if steps.size > 0 { keeps_the_clues(neighbors, clues, steps[..steps.size - 1]) }
+}
+
+// In whatever order it goes, elimination can't get past a sheet on which it's stuck.
+proof fn never_gets_past(
+  neighbors: Neighbors,
+  clues: [Paint?],
+  attempt: [Step],
+  stuck: [Paint?],
+  answer: [Paint?],
+) {
+  require is_in_order(neighbors, clues, attempt), every step in attempt { step.pair is none }
+  require is_part_of(clues, stuck), is_stuck(neighbors, stuck), completes(neighbors, stuck, answer)
+  claim is_part_of(after(clues, attempt), stuck)
+
+  if attempt.last() is some(last) {
+    earlier = attempt[..attempt.size - 1]
+    never_gets_past(neighbors, clues, earlier, stuck, answer)
+    is_forced(neighbors, after(clues, earlier), last, answer)
+    prove not borders_paint(neighbors, stuck, last.field, last.paint)
+    prove not follows(neighbors, stuck, last)
+    prove stuck[last.field] is not none
+  }
+}
+
+// If `steps` had to use a pair, then any attempt that uses none leaves a field blank.
+pub proof fn pair_is_needed(
+  neighbors: Neighbors,
+  clues: [Paint?],
+  steps: [Step],
+  answer: [Paint?],
+  attempt: [Step],
+) {
+  require is_in_order(neighbors, clues, steps), uses_pairs_last(neighbors, clues, steps)
+  require completes(neighbors, clues, answer), any step in steps { step.pair is not none }
+  require is_in_order(neighbors, clues, attempt), every step in attempt { step.pair is none }
+  claim after(clues, attempt).has(none)
+
+  (earlier, last) = (steps[..steps.size - 1], steps[steps.size - 1])
+  if last.pair is none {
+    pair_is_needed(neighbors, clues, earlier, answer, attempt)
+  } else {
+    keeps_the_clues(neighbors, clues, earlier)
+    leaves_no_choice(neighbors, clues, earlier, answer)
+    never_gets_past(neighbors, clues, attempt, after(clues, earlier), answer)
+    prove after(clues, attempt)[last.field] is none
   }
 }
