@@ -1,7 +1,7 @@
 // A farm whose fields are clear enough to print, and which of them share a border. The polygons
 // here are the very ones that get drawn, so what's solved is what the child sees.
 import ./paints { Neighbors }
-import ./shapes { Point, Polygon, Side, mm }
+import ./shapes { Point, Polygon, Side, mm, stays_away }
 
 // The part of the page that a farm has to fit in.
 pub const width = 180 * mm
@@ -20,6 +20,21 @@ pub type Farm { pub readonly fields: List<Polygon> }
     every side in field.sides() { side.length_squared() >= 50 * 50 }
   }
 
+  // Any two sides are easy to tell apart, whether they're one field's or not.
+  claim every field in @fields {
+    every other_field in @fields {
+      every side in field.sides() {
+        every other in other_field.sides() { keeps_clear(side, other) }
+      }
+    }
+  }
+
+// No gap is under 4 mm. The corner that `other` starts at is that far from the side, or is one of
+// its ends. Every corner starts some side.
+spec fn keeps_clear(side: Side, other: Side) -> Bool {
+  other.from == side.from or other.from == side.to or stays_away(side, other.from, 40)
+}
+
 // Fails with a Flaw unless anyone can see which of the fields are neighbors.
 pub fn Farm.new(take fields: List<Polygon>) -> Farm {
   claim if succeeds { result.fields == fields }
@@ -29,7 +44,13 @@ pub fn Farm.new(take fields: List<Polygon>) -> Farm {
 
   sides = fields.flat_map(field => field.sides())
   for at, side in sides {
-    for other in sides[..at] {
+    invariant every a in sides[..at] {
+      every b in sides[..at] { keeps_clear(a, b) }
+    }
+
+    for done, other in sides[..at] {
+      invariant every b in sides[..done] { keeps_clear(side, b) and keeps_clear(b, side) }
+
       if flaw_between(side, other) is some(flaw) { fail flaw }
     }
   }
@@ -47,6 +68,8 @@ pub fn is_too_short(side: Side) -> Bool {
 // Two sides may be one border seen from its two fields, or part clearly from a corner, or keep well
 // apart. So fields can't run along each other anywhere but on a side that they both have.
 fn flaw_between(a: Side, b: Side) -> Flaw? {
+  claim if result is none { keeps_clear(a, b) and keeps_clear(b, a) }
+
   if a == b.reversed() { return none }
   if a == b or a.crosses(b) { return :overlap }
   if comes_near(a, b) or comes_near(b, a) { return :narrow_gap }
@@ -62,7 +85,7 @@ fn flaw_between(a: Side, b: Side) -> Flaw? {
 
 fn comes_near(side: Side, other: Side) -> Bool {
   [other.from, other.to].any(
-    corner => not side.ends_at(corner) and side.distance_to(corner) < F64(narrowest_gap)
+    corner => not side.ends_at(corner) and side.comes_within(narrowest_gap, corner)
   )
 }
 
@@ -73,7 +96,7 @@ fn cosine(a: Side, b: Side) -> F64 {
 fn has_room_for_label(field: Polygon) -> Bool {
   if field.area() <= 0.0 { return false }
   center = field.center()
-  field.sides().all(side => side.hand(center) == 1 and side.distance_to(center) >= F64(label_room))
+  field.sides().all(side => side.hand(center) == 1 and not side.comes_within(label_room, center))
 }
 
 // The fields have a whole side in common. A corner in common isn't enough.

@@ -2,6 +2,8 @@
 // Points are whole numbers, so two fields either have a corner in common or plainly don't.
 import vectors { Vec2, vec2 }
 
+part proofs/shapes
+
 pub const mm = 10
 
 pub type Coordinate = Int where -10_000 <= it <= 10_000  // A meter each way is more than any page.
@@ -18,6 +20,8 @@ fn nearest_coordinate(value: F64) -> Coordinate {
   value.round().to_int(-10_000, 10_000) else panic("a point is far off the page")
 }
 
+fn Point.toward(self, to: Point) -> Side { Side { from: self, to } }
+
 pub fn Side.reversed(self) -> Side { Side { from: @to, to: @from } }
 pub fn Side.vector(self) -> Vec2<F64> { @to.vector() - @from.vector() }
 pub fn Side.ends_at(self, point: Point) -> Bool { @from == point or @to == point }
@@ -28,23 +32,58 @@ pub fn Side.length_squared(self) -> Int {
   (@to.x - @from.x) * (@to.x - @from.x) + (@to.y - @from.y) * (@to.y - @from.y)
 }
 
+pub fn Side.dot(self, other: Side) -> Int {
+  (@to.x - @from.x) * (other.to.x - other.from.x) + (@to.y - @from.y) * (other.to.y - other.from.y)
+}
+
+fn Side.cross(self, other: Side) -> Int {
+  (@to.x - @from.x) * (other.to.y - other.from.y) - (@to.y - @from.y) * (other.to.x - other.from.x)
+}
+
 // Returns 1 for a point on the right of someone who walks along the side, -1 for one on their left,
 // and 0 for one in line.
-pub fn Side.hand(self, point: Point) -> Int {
-  ((@to.x - @from.x) * (point.y - @from.y) - (@to.y - @from.y) * (point.x - @from.x)).sign()
-}
+pub fn Side.hand(self, point: Point) -> Int { @cross(@from.toward(point)).sign() }
 
 // Sides that only touch don't cross.
 pub fn Side.crosses(self, other: Side) -> Bool {
   @hand(other.from) * @hand(other.to) < 0 and other.hand(@from) * other.hand(@to) < 0
 }
 
-pub fn Side.distance_to(self, point: Point) -> F64 {
-  require @from != @to
+// A place on a side, which is `along / whole` of the way from its start.
+pub spec data Share { along: Int, whole: Int }
 
-  offset = point.vector() - @from.vector()
-  along = (offset.dot(@vector()) / F64(@length_squared())).clamp(0.0, 1.0)
-  (offset - @vector().scale(along)).length()
+// Every place on the side is at least `distance` from the point.
+pub spec fn stays_away(side: Side, point: Point, distance: Int) -> Bool {
+  every share: Share {
+    if 0 <= share.along <= share.whole { is_away_at(side, share, point, distance) }
+  }
+}
+
+// This is Pythagoras, with each length multiplied by `whole` to keep it a whole number.
+spec fn is_away_at(side: Side, share: Share, point: Point, distance: Int) -> Bool {
+  across = share.along * (side.to.x - side.from.x) - share.whole * (point.x - side.from.x)
+  down = share.along * (side.to.y - side.from.y) - share.whole * (point.y - side.from.y)
+  across * across + down * down >= share.whole * share.whole * (distance * distance)
+}
+
+// Returns true if some place on the side is less than `distance` from the point.
+pub fn Side.comes_within(self, distance: u8, point: Point) -> Bool {
+  claim result or stays_away(self, point, distance)
+
+  (from_start, from_end) = (@from.toward(point), @to.toward(point))
+  limit = Int(distance) * distance
+  if @dot(from_start) <= 0 {
+    if from_start.length_squared() < limit { return true }
+    proof start_is_nearest(self, point, distance)
+  } else if @dot(from_end) >= 0 {
+    if from_end.length_squared() < limit { return true }
+    proof end_is_nearest(self, point, distance)
+  } else {
+    if @cross(from_start) * @cross(from_start) < limit * @length_squared() { return true }
+    proof across_is_nearest(self, point, distance)
+  }
+
+  false
 }
 
 // The corners go clockwise, so the inside is on the right of each side.
