@@ -37,7 +37,8 @@ to a hard one three to six times.
 For every puzzle that's made:
 - Two fields are neighbors exactly when their outlines have a side in common. The sides join each
   corner to the next, and the last to the first. Fields that only meet at a point aren't neighbors.
-- No corner is within 4 mm of a side that doesn't end there.
+- No corner is within 4 mm of a side that doesn't end there. No sides cross, or part at under 36
+  degrees.
 - The answer paints every field, keeps the given ones, and has no neighbors that match.
 - No other coloring does that.
 - Each of the key's steps follows from the given fields and the earlier steps, by elimination or by
@@ -48,8 +49,7 @@ For every puzzle that's made:
 These are checked on every run, and a farm or a puzzle that fails is thrown away:
 - No border is under 5 mm, more than half of the fields are blank, the first step needs no pair, and
   the number of pairs suits the level. It's proved that no puzzle gets past these checks.
-- No sides cross or part at a thin angle, and each field has room for its number. These checks are
-  only tested.
+- Each field has room for its number. This check is only tested.
 
 These are only tested:
 - The drawing. Tests read the SVG back, measure its borders, count its answers by trying every

@@ -1,7 +1,7 @@
 // A farm whose fields are clear enough to print, and which of them share a border. The polygons
 // here are the very ones that get drawn, so what's solved is what the child sees.
 import ./paints { Neighbors }
-import ./shapes { Point, Polygon, Side, mm, stays_away }
+import ./shapes { Point, Polygon, Side, go_through_each_other, mm, stays_away }
 
 // The part of the page that a farm has to fit in.
 pub const width = 180 * mm
@@ -10,11 +10,15 @@ pub const height = 170 * mm
 pub const shortest_border = 5 * mm
 const narrowest_gap = 4 * mm   // This is between a corner and any side that doesn't end there.
 pub const label_room = 4 * mm  // The key needs a circle of this radius for a field's number.
-const sharpest_cosine = 0.8    // Sides that part at under 37 degrees look like one for too long.
 
 pub type Flaw = off_the_page | short_border | overlap | narrow_gap | sharp_corner | cramped_field
 
 pub type Farm { pub readonly fields: List<Polygon> }
+  // It fits in 180 by 170 mm.
+  claim every field in @fields {
+    every corner in field.corners { 0 <= corner.x <= 1800 and 0 <= corner.y <= 1700 }
+  }
+
   // No border is under 5 mm.
   claim every field in @fields {
     every side in field.sides() { side.length_squared() >= 50 * 50 }
@@ -29,10 +33,22 @@ pub type Farm { pub readonly fields: List<Polygon> }
     }
   }
 
-// No gap is under 4 mm. The corner that `other` starts at is that far from the side, or is one of
-// its ends. Every corner starts some side.
+// The limits are written out here, so that a slip in the constants above can't change them too.
 spec fn keeps_clear(side: Side, other: Side) -> Bool {
-  other.from == side.from or other.from == side.to or stays_away(side, other.from, 40)
+  // No gap is under 4 mm. Every corner starts some side, so this covers them all.
+  (other.from == side.from or other.from == side.to or stays_away(side, other.from, 40))
+    and not go_through_each_other(side, other)
+    and not make_a_wedge(side, other)
+    and not make_a_wedge(side, other.reversed())
+    and not make_a_wedge(side.reversed(), other)
+    and not make_a_wedge(side.reversed(), other.reversed())
+}
+
+// The sides go from one corner to two others, at under 36.8 degrees, whose tangent is 3/4.
+spec fn make_a_wedge(a: Side, b: Side) -> Bool {
+  (x, y) = (a.to.x - a.from.x, a.to.y - a.from.y)
+  (u, v) = (b.to.x - b.from.x, b.to.y - b.from.y)
+  a.from == b.from and a.to != b.to and 4 * (x * v - y * u).abs() < 3 * (x * u + y * v)
 }
 
 // Fails with a Flaw unless anyone can see which of the fields are neighbors.
@@ -76,7 +92,7 @@ fn flaw_between(a: Side, b: Side) -> Flaw? {
 
   for one in [a, a.reversed()] {
     for other in [b, b.reversed()] {
-      if one.from == other.from and cosine(one, other) > sharpest_cosine { return :sharp_corner }
+      if one.from == other.from and is_sharp(one, other) { return :sharp_corner }
     }
   }
 
@@ -89,9 +105,8 @@ fn comes_near(side: Side, other: Side) -> Bool {
   )
 }
 
-fn cosine(a: Side, b: Side) -> F64 {
-  a.vector().dot(b.vector()) / (a.vector().length() * b.vector().length())
-}
+// Sides that part at under 37 degrees look like one for too long. That's a slope of 3 in 4.
+fn is_sharp(a: Side, b: Side) -> Bool { 4 * a.cross(b).abs() < 3 * a.dot(b) }
 
 fn has_room_for_label(field: Polygon) -> Bool {
   if field.area() <= 0.0 { return false }

@@ -26,7 +26,21 @@ test "a thin wedge is refused" {
   expect Farm.new([polygon([(0, 0), (900, 0), (900, 400)])]) fails Flaw.sharp_corner
 }
 
+test "sides may part at a slope of 3 in 4, and no less" {
+  expect Farm.new([polygon([(0, 0), (800, 0), (800, 600)])]) succeeds
+  expect Farm.new([polygon([(0, 0), (800, 0), (800, 599)])]) fails Flaw.sharp_corner
+
+  // Here the wedge is the gap between two fields.
+  field = Polygon.rectangle(0, 0, 400, 300)
+  expect Farm.new([field, polygon([(0, 300), (400, 600), (0, 900)])]) succeeds
+  expect Farm.new([field, polygon([(0, 300), (400, 599), (0, 900)])]) fails Flaw.sharp_corner
+}
+
 test "a field has to have room for its number, and be on the page" {
+  expect Farm.new([
+    Polygon.rectangle(0, 0, 300, 80),
+    Polygon.rectangle(1500, 1400, 1800, 1700),
+  ]) succeeds
   expect Farm.new([Polygon.rectangle(0, 0, 300, 78)]) fails Flaw.cramped_field
   expect Farm.new([Polygon.rectangle(300, 0, 0, 300)]) fails Flaw.cramped_field
   expect Farm.new([Polygon.rectangle(1500, 0, 1801, 300)]) fails Flaw.off_the_page

@@ -36,7 +36,7 @@ pub fn Side.dot(self, other: Side) -> Int {
   (@to.x - @from.x) * (other.to.x - other.from.x) + (@to.y - @from.y) * (other.to.y - other.from.y)
 }
 
-fn Side.cross(self, other: Side) -> Int {
+pub fn Side.cross(self, other: Side) -> Int {
   (@to.x - @from.x) * (other.to.y - other.from.y) - (@to.y - @from.y) * (other.to.x - other.from.x)
 }
 
@@ -44,13 +44,36 @@ fn Side.cross(self, other: Side) -> Int {
 // and 0 for one in line.
 pub fn Side.hand(self, point: Point) -> Int { @cross(@from.toward(point)).sign() }
 
-// Sides that only touch don't cross.
-pub fn Side.crosses(self, other: Side) -> Bool {
-  @hand(other.from) * @hand(other.to) < 0 and other.hand(@from) * other.hand(@to) < 0
-}
-
 // A place on a side, which is `along / whole` of the way from its start.
 pub spec data Share { along: Int, whole: Int }
+
+// The sides aren't parallel, and have a place in common that's an end of neither.
+pub spec fn go_through_each_other(a: Side, b: Side) -> Bool {
+  (a.to.x - a.from.x) * (b.to.y - b.from.y) != (a.to.y - a.from.y) * (b.to.x - b.from.x)
+    and any on_a: Share {
+      any on_b: Share { is_inner_meeting(a, on_a, b, on_b) }
+    }
+}
+
+spec fn is_inner_meeting(a: Side, on_a: Share, b: Side, on_b: Share) -> Bool {
+  whole = on_a.whole
+  on_b.whole == whole
+    and 0 < on_a.along < whole
+    and 0 < on_b.along < whole
+    and whole * a.from.x + on_a.along * (a.to.x - a.from.x)
+      == whole * b.from.x + on_b.along * (b.to.x - b.from.x)
+    and whole * a.from.y + on_a.along * (a.to.y - a.from.y)
+      == whole * b.from.y + on_b.along * (b.to.y - b.from.y)
+}
+
+// Sides that only touch don't cross.
+pub fn Side.crosses(self, other: Side) -> Bool {
+  claim if go_through_each_other(self, other) or go_through_each_other(other, self) { result }
+
+  proof ends_are_on_both_hands(self, other)
+  proof ends_are_on_both_hands(other, self)
+  @hand(other.from) * @hand(other.to) < 0 and other.hand(@from) * other.hand(@to) < 0
+}
 
 // Every place on the side is at least `distance` from the point.
 pub spec fn stays_away(side: Side, point: Point, distance: Int) -> Bool {

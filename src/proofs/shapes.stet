@@ -76,3 +76,50 @@ proof fn passes_by(x: Int, y: Int, u: Int, v: Int, along: Int, whole: Int, limit
   prove (across * across + down * down) * (x * x + y * y)
     >= (whole * whole * limit) * (x * x + y * y)
 }
+
+proof fn ends_are_on_both_hands(a: Side, b: Side) {
+  claim if go_through_each_other(a, b) {
+    a.hand(b.from) * a.hand(b.to) < 0 and b.hand(a.from) * b.hand(a.to) < 0
+  }
+
+  prove every on_a: Share {
+    every on_b: Share {
+      if a.cross(b) != 0 and is_inner_meeting(a, on_a, b, on_b) {
+        a.hand(b.from) * a.hand(b.to) < 0 and b.hand(a.from) * b.hand(a.to) < 0
+      }
+    }
+  } by {
+    straddles(a, on_a, b, on_b)
+    straddles(b, on_b, a, on_a)
+  }
+}
+
+proof fn straddles(a: Side, on_a: Share, b: Side, on_b: Share) {
+  claim if a.cross(b) != 0 and is_inner_meeting(a, on_a, b, on_b) {
+    a.hand(b.from) * a.hand(b.to) < 0
+  }
+
+  if a.cross(b) != 0 and is_inner_meeting(a, on_a, b, on_b) {
+    (x, y) = (a.to.x - a.from.x, a.to.y - a.from.y)
+    (along, whole) = (on_b.along, on_b.whole)
+    multiply_both_sides(
+      whole * (b.from.x - a.from.x),
+      on_a.along * x - along * (b.to.x - b.from.x),
+      y,
+    )
+    multiply_both_sides(
+      whole * (b.from.y - a.from.y),
+      on_a.along * y - along * (b.to.y - b.from.y),
+      x,
+    )
+    (start, end) = (a.cross(a.from.toward(b.from)), a.cross(a.from.toward(b.to)))
+    prove whole * start == -along * a.cross(b)
+    prove end == start + a.cross(b)
+    opposite_signs(start, a.cross(b), along, whole)
+  }
+}
+
+proof fn opposite_signs(start: Int, change: Int, along: Int, whole: Int) {
+  require 0 < along < whole, change != 0, whole * start == -along * change
+  claim start < 0 < start + change or start + change < 0 < start
+}
