@@ -20,6 +20,7 @@
 ## Other rules
 - A border of up to 2 mm is shrunk to a point, so its fields stop being neighbors. It's lengthened
   to about 6.5 mm if it's longer, if more than four sides would meet there, or if it's a triangle's.
+- At most four sides meet at any corner.
 - The farm's outer sides are held to the same 5 mm as its borders.
 - The key uses a pair only when no field can be painted by elimination.
 - In the key, the given fields have no number, and a step that needs a pair has a square one.

@@ -38,7 +38,7 @@ For every puzzle that's made:
 - Two fields are neighbors exactly when their outlines have a side in common. The sides join each
   corner to the next, and the last to the first. Fields that only meet at a point aren't neighbors.
 - No corner is within 4 mm of a side that doesn't end there. No sides cross, or part at under 36
-  degrees.
+  degrees, and at most four meet at a corner.
 - The answer paints every field, keeps the given ones, and has no neighbors that match.
 - No other coloring does that.
 - Each of the key's steps follows from the given fields and the earlier steps, by elimination or by

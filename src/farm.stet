@@ -11,7 +11,17 @@ pub const shortest_border = 5 * mm
 const narrowest_gap = 4 * mm   // This is between a corner and any side that doesn't end there.
 pub const label_room = 4 * mm  // The key needs a circle of this radius for a field's number.
 
-pub type Flaw = off_the_page | short_border | overlap | narrow_gap | sharp_corner | cramped_field
+// With more, it's hard to see which fields only meet there.
+pub const most_sides_at_corner = 4
+
+pub type Flaw =
+  | off_the_page
+  | short_border
+  | overlap
+  | narrow_gap
+  | sharp_corner
+  | crowded_corner
+  | cramped_field
 
 pub type Farm { pub readonly fields: List<Polygon> }
   // It fits in 180 by 170 mm.
@@ -25,13 +35,35 @@ pub type Farm { pub readonly fields: List<Polygon> }
   }
 
   // Any two sides are easy to tell apart, whether they're one field's or not.
+  claim all_keep_clear(@fields)
+
+  // At most four sides meet at a corner.
   claim every field in @fields {
-    every other_field in @fields {
+    every corner in field.corners { has_few_sides(@fields, corner) }
+  }
+
+// The sides that meet at the corner lead to no more than four other corners.
+spec fn has_few_sides(fields: [Polygon], corner: Point) -> Bool {
+  any ends: List<Point> { ends.size <= 4 and lead_to(fields, corner, ends) }
+}
+
+spec fn lead_to(fields: [Polygon], corner: Point, ends: [Point]) -> Bool {
+  every field in fields {
+    every side in field.sides() {
+      (side.from != corner or ends.has(side.to)) and (side.to != corner or ends.has(side.from))
+    }
+  }
+}
+
+spec fn all_keep_clear(fields: [Polygon]) -> Bool {
+  every field in fields {
+    every other_field in fields {
       every side in field.sides() {
         every other in other_field.sides() { keeps_clear(side, other) }
       }
     }
   }
+}
 
 // The limits are written out here, so that a slip in the constants above can't change them too.
 spec fn keeps_clear(side: Side, other: Side) -> Bool {
@@ -57,6 +89,17 @@ pub fn Farm.new(take fields: List<Polygon>) -> Farm {
 
   if not fields.all(field => field.corners.all(is_on_the_page)) { fail Flaw.off_the_page }
   if fields.any(field => field.sides().any(is_too_short)) { fail Flaw.short_border }
+  if flaw_among(fields) is some(flaw) { fail flaw }
+  if not fields.all(has_room_for_label) { fail Flaw.cramped_field }
+  if fields.any(field => field.corners.any(corner => is_crowded(fields, corner))) {
+    fail Flaw.crowded_corner
+  }
+
+  Farm { fields }
+}
+
+fn flaw_among(fields: [Polygon]) -> Flaw? {
+  claim if result is none { all_keep_clear(fields) }
 
   sides = fields.flat_map(field => field.sides())
   for at, side in sides {
@@ -67,12 +110,29 @@ pub fn Farm.new(take fields: List<Polygon>) -> Farm {
     for done, other in sides[..at] {
       invariant every b in sides[..done] { keeps_clear(side, b) and keeps_clear(b, side) }
 
-      if flaw_between(side, other) is some(flaw) { fail flaw }
+      if flaw_between(side, other) is some(flaw) { return flaw }
     }
   }
 
-  if not fields.all(has_room_for_label) { fail Flaw.cramped_field }
-  Farm { fields }
+  none
+}
+
+// Mending never means to crowd a corner, but one that it moves can happen to land on another.
+fn is_crowded(fields: [Polygon], corner: Point) -> Bool {
+  claim result or has_few_sides(fields, corner)
+
+  var ends = List<Point>()
+  for at, field in fields {
+    invariant lead_to(fields[..at], corner, ends)
+
+    if not field.corners.has(corner) { continue }
+    for side in field.sides() {
+      if side.from == corner { ends.push_unique(side.to) }
+      if side.to == corner { ends.push_unique(side.from) }
+    }
+  }
+
+  ends.size > most_sides_at_corner
 }
 
 fn is_on_the_page(corner: Point) -> Bool { 0 <= corner.x <= width and 0 <= corner.y <= height }

@@ -36,6 +36,15 @@ test "sides may part at a slope of 3 in 4, and no less" {
   expect Farm.new([field, polygon([(0, 300), (400, 599), (0, 900)])]) fails Flaw.sharp_corner
 }
 
+test "four sides may meet at a corner, and five may not" {
+  expect Farm.new(plots.busy(65)) succeeds
+  expect Farm.new(plots.busy(0)) fails Flaw.crowded_corner
+
+  // On the farm's edge, four fields are enough to make five sides.
+  expect Farm.new(plots.busy(0)[..3]) succeeds
+  expect Farm.new(plots.busy(0)[..4]) fails Flaw.crowded_corner
+}
+
 test "a field has to have room for its number, and be on the page" {
   expect Farm.new([
     Polygon.rectangle(0, 0, 300, 80),

@@ -13,6 +13,12 @@ test "trying every paint in every field finds just the key's answer" {
   expect maps.answers(made.neighbors, made.clues) == [made.solution.answer]
 }
 
+test "a farm is thrown away if five sides have come to meet at a corner" {
+  // The first farm from this seed is like that, and is clear in every other way.
+  made = make(Recipe { seed: 462156, field_count: 70, level: :medium })
+  expect plots.most_sides_meeting(made.farm.fields) <= 4
+}
+
 test "the seed decides the puzzle" {
   recipe = Recipe { seed: 1, field_count: 20, level: :medium }
   expect make(recipe).farm.fields == make(recipe).farm.fields

@@ -5,7 +5,6 @@ import ./shapes { Point, Polygon, Side, mm }
 
 const longest_removed = 2.0 * F64(mm)
 const lengthened = 1.3 * F64(farm.shortest_border)  // It has some to spare for the next repair.
-const most_sides_at_corner = 4  // With more, it's hard to see which fields only meet there.
 const repairs_per_field = 10
 
 // One repair can shorten the next border, and in a crowded spot they may never settle. So this
@@ -33,7 +32,7 @@ fn should_remove(fields: [Polygon], side: Side) -> Bool {
     }
   }
 
-  side.vector().length() <= longest_removed and joined.size <= most_sides_at_corner
+  side.vector().length() <= longest_removed and joined.size <= farm.most_sides_at_corner
 }
 
 // Gives a side a new length about its middle, in every field that has one of its ends.

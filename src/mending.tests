@@ -19,6 +19,17 @@ test "a short border is lengthened, and its fields stay neighbors" {
     == [[1, 2], [0, 2, 3], [0, 1, 3], [1, 2]]
 }
 
+test "a lengthened border is about 6.5 mm" {
+  border = mended(staggered(each(21, 49)))[1].sides()[3]
+  expect 64 * 64 <= border.length_squared() <= 66 * 66
+}
+
+test "a tiny border is lengthened if five sides would meet in its place" {
+  fields = mended(plots.busy(each(1, 20)))
+  expect plots.most_sides_meeting(fields) == 4
+  expect Farm.new(fields).neighbors().of[0] == [1, 3, 4]
+}
+
 test "borders that can be seen are left alone" {
   fields = staggered(each(0, 50, 200))
   expect mended(fields) == fields

@@ -29,3 +29,31 @@ pub fn fit_together(fields: [Polygon]) -> Bool {
   while outer.find_where(side => side.from == last.to) is some(at) { last = outer.remove(at) }
   outer.is_empty() and last.to == start
 }
+
+// Counts the sides at the busiest corner. A border counts once, though two fields have it.
+pub fn most_sides_meeting(fields: [Polygon]) -> Int {
+  var lines = Set<(Point, Point)>()
+  for field in fields {
+    for side in field.sides() { lines.extend([(side.from, side.to), (side.to, side.from)]) }
+  }
+
+  var counts = Map<Point, Int>()
+  for (corner, _) in lines { counts.increment(corner) }
+  counts.values().max() else 0
+}
+
+// Five fields, of which 0 and 3 share a border that runs `length` to the right from (500, 500).
+// Two more sides meet its left end, and three more its right end.
+pub fn busy(length: Int) -> List<Polygon> {
+  left: (Int, Int) = (500, 500)
+  right: (Int, Int) = (500 + length, 500)
+  var fields: List<Polygon> = [
+    polygon([(100, 100), (900, 100), right, left]),
+    polygon([(900, 100), (900, 500), right]),
+    polygon([(900, 500), (900, 900), right]),
+    polygon([(900, 900), (100, 900), left, right]),
+    polygon([(100, 900), (100, 100), left]),
+  ]
+  for edit field in fields { field.corners.dedup() }
+  fields
+}
