@@ -16,12 +16,13 @@ test "a child with the sheet can follow the key's numbers and words to its answe
   fields = reader.patches(sheet.draw("Test Farm", "", made))
   neighbors = reader.neighbors(fields)
   labels = reader.labels(svg)
+  lines = reader.texts(svg)
   var painted = fields.map(field => field.paint)
 
   for at, label in labels {
     expect label.number == at + 1 and painted[label.field] is none
     var left = choices(neighbors, painted, label.field)
-    notes = reader.texts(svg).filter(line => line.starts_with("For {label.number}:"))
+    notes = lines.filter(line => line.starts_with("For {label.number}:"))
     expect notes.size == if label.is_square { 1 } else { 0 }
 
     for note in notes {

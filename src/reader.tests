@@ -1,42 +1,70 @@
 // Reads a page as a child would, from nothing but what's drawn. It uses none of the program's
-// geometry.
+// geometry. Its lengths are tenths of a millimeter on paper, from the page's top left corner, and
+// it fails the test if they wouldn't print at that size, or if something couldn't be seen.
+import colors
 import ./paints { Neighbors, Paint }
+import ./svg { Element, number }
+
+// Returns the page's root, which is 190 by 250 mm of white paper.
+fn page(source: Str) -> Element {
+  root = svg.parse(source)
+  expect root.get("xmlns") == "http://www.w3.org/2000/svg"
+  expect root.get("width") == "190mm" and root.get("height") == "250mm"
+  expect root.get("viewBox") == "0 0 1900 2500"
+
+  // Nothing is drawn before the paper, where it would be covered.
+  expect root.children[..3].map(child => child.name) == ["title", "defs", "rect"]
+  expect root.only("rect").attributes
+    == Map.of_pairs([("width", "1900"), ("height", "2500"), ("fill", "white")])
+  expect root.children[3..].all(child => child.name is "desc" | "text" | "g" | "polygon")
+  root
+}
+
+// A copier turns what's darker than middle gray black, and the rest white.
+fn copies_as_black(name: Str) -> Bool {
+  if name == "white" { return false }
+  color = colors.parse(name) else panic("{name} isn't a color")
+  expect color.alpha() == 255
+  299 * Int(color.red()) + 587 * Int(color.green()) + 114 * Int(color.blue()) < 128_000
+}
+
+// Where a group's own (0, 0) is on the page. It may be moved, but not scaled or turned.
+fn origin(group: Element) -> (F64, F64) {
+  transform = group.get("transform")
+  expect transform.starts_with("translate(") and transform.ends_with(")")
+  [x, y] = transform.trim_prefix("translate(").trim_suffix(")").words().list()
+    else panic("{transform} does more than move the farm")
+  (number(x), number(y))
+}
 
 pub data Patch { corners: List<(F64, F64)>, paint: Paint? }
 
-pub fn attribute(element: Str, name: Str) -> Str {
-  (_, some(rest)) = element.cut_text(" {name}='") else panic("there's no {name} in {element}")
-  rest.cut('\'').0
-}
+fn patch(polygon: Element, left: F64, top: F64) -> Patch {
+  // A thinner border could be taken for hatching, and a thicker one would fill a narrow gap.
+  expect copies_as_black(polygon.get("stroke")) and 7.0 <= polygon.number("stroke-width") <= 10.0
 
-pub fn number(text: Str) -> F64 { text.to_float() else panic("{text} isn't a number") }
-
-// The elements that draw the farm, one to a line.
-pub fn farm_elements(svg: Str) -> List<Str> {
-  (_, some(rest)) = svg.cut_text("<g id='farm'") else panic("there's no farm")
-  rest.cut_text("</g>").0.lines()
-}
-
-pub fn patches(svg: Str) -> List<Patch> {
-  farm_elements(svg).filter(line => line.starts_with("<polygon")).map(line => {
-    corners = attribute(line, "points").words().map(pair => {
-      (x, some(y)) = pair.cut(',') else panic("{pair} isn't a point")
-      (number(x), number(y))
-    })
-
-    fill = attribute(line, "fill")
-    paint = Paint.from_name(fill.trim_prefix("url(#").trim_suffix(")"))
-    expect paint is not none or fill == "white"
-    Patch { corners, paint }
+  corners = polygon.get("points").words().map(pair => {
+    (x, some(y)) = pair.cut(',') else panic("{pair} isn't a point")
+    (left + number(x), top + number(y))
   })
+
+  fill = polygon.get("fill")
+  paint = Paint.all.filter(paint => fill == "url(#{paint.name})").first()
+  expect paint is not none or fill == "white"
+  Patch { corners, paint }
 }
 
-// All the text that's printed on the page.
-pub fn texts(svg: Str) -> List<Text> {
-  svg.lines().filter(line => line.starts_with("<text")).map(line => {
-    (_, some(rest)) = line.cut('>') else panic("{line} has no text")
-    rest.trim_suffix("</text>").replace("&#39;", "'")
-  })
+// The farm's fields.
+pub fn patches(source: Str) -> List<Patch> {
+  group = page(source).only("g")
+  (left, top) = origin(group)
+  group.all("polygon").map(polygon => patch(polygon, left, top))
+}
+
+// All the text that's printed on the page, ending with any that's on the farm.
+pub fn texts(source: Str) -> List<Text> {
+  root = page(source)
+  (root.all("text") + root.only("g").all("text")).map(line => line.text)
 }
 
 // How far two outlines run along each other, in millimeters.
@@ -77,18 +105,22 @@ pub fn neighbors(fields: [Patch]) -> Neighbors {
 pub data Label { number: Int, field: Size, is_square: Bool }
 
 // Returns the labels in the order of their numbers.
-pub fn labels(svg: Str) -> List<Label> {
-  fields = patches(svg)
-  elements = farm_elements(svg)
+pub fn labels(source: Str) -> List<Label> {
+  fields = patches(source)
+  group = page(source).only("g")
+  (left, top) = origin(group)
+
+  // They come after the fields, which would otherwise cover them.
   var found = List<Label>()
-  for at, element in elements {
-    if not element.starts_with("<text") { continue }
-    (x, y) = (number(attribute(element, "x")), number(attribute(element, "y")))
+  for parts in group.children[fields.size..].chunks(2) {
+    [plate, digits] = parts else panic("a plate has no number")
+    expect plate.name is "rect" | "circle" and digits.name == "text"
+    (x, y) = (left + digits.number("x"), top + digits.number("y"))
     expect fields.count(field => is_inside(field, x, y)) == 1
     found.push(Label {
-      number: texts(element)[0].to_int() else panic("{element} has no number"),
+      number: digits.text.to_int() else panic("{digits.text} isn't a number"),
       field: fields.find_where(field => is_inside(field, x, y)) else panic("it was counted"),
-      is_square: elements[at - 1].starts_with("<rect"),
+      is_square: plate.name == "rect",
     })
   }
 

@@ -16,6 +16,17 @@ test "what's drawn has clear borders, few clues and one answer" {
   expect maps.answers(reader.neighbors(fields), clues) == [made.solution.answer]
 }
 
+// This carries what's proved about a farm's borders and gaps over to the paper.
+test "the farm is drawn corner for corner, at full size, with nothing on top" {
+  made = maker.make(Recipe { seed: 2, field_count: each(15, 80), level: :easy })
+  page = draw("Test Farm", "--seed 1", made)
+  expect reader.patches(page).map(field => field.corners) == made.farm.fields.map(field => {
+    field.corners.map(corner => (F64(50 + corner.x), F64(220 + corner.y)))
+  })
+
+  expect reader.labels(page).is_empty()
+}
+
 test "it has no numbers, and explains pairs only if they're needed" {
   level = each(Level.all)
   made = maker.make(Recipe { seed: 1, field_count: 20, level })
