@@ -1,7 +1,50 @@
+import colors
+import ./plots
+import ./reader
+
+// A page with a legend, and a farm that has each paint once.
+fn sample_page() -> Text {
+  painted = Paint.all.map(paint => some(paint))
+  page("", "", [map(Farm.new(plots.staggered(0)), painted, []), legend()])
+}
+
 test "each paint has its own color and its own hatching, on every page" {
   (a, b) = (each(Paint.all), each(Paint.all))
   expect page("", "", []).contains("<pattern id=\"{a.name}\"")
   expect look_of(a).name == a.name
   expect (look_of(a).color == look_of(b).color) == (a == b)
   expect (look_of(a).strokes == look_of(b).strokes) == (a == b)
+}
+
+test "each paint's hatching survives a black and white copy" {
+  paint = each(Paint.all)
+  hatching = reader.hatching(sample_page(), paint)
+  expect reader.copies_as_black(hatching.ink) and not reader.copies_as_black(hatching.ground)
+  expect 2.5 <= hatching.stroke_width <= 4.0  // It can be seen, and isn't taken for a border.
+  expect 20.0 <= hatching.tile <= 40.0        // The smallest field shows it twice over.
+  expect hatching.strokes != ""
+  expect Paint.all.count(other => reader.hatching(sample_page(), other).strokes == hatching.strokes)
+    == 1
+}
+
+test "each paint is the color that it's called" {
+  paint = each(Paint.all)
+  color = colors.parse(reader.hatching(sample_page(), paint).ground) else panic("it's no color")
+  (red, green, blue) = (Int(color.red()), Int(color.green()), Int(color.blue()))
+  lead = match paint {
+    :red => red - max(green, blue)
+    :yellow => min(red, green) - blue - (red - green).abs()
+    :green => green - max(red, blue)
+    :blue => blue - max(red, green)
+  }
+
+  expect lead >= 30
+}
+
+test "each box of the legend has the paint that its words say" {
+  svg = sample_page()
+  boxes = reader.boxes(svg)
+  expect boxes.map(swatch => swatch.paint) == [:red, :yellow, :green, :blue]
+  expect boxes.map(swatch => reader.caption(svg, swatch).join(" "))
+    == ["red stripes", "yellow dots", "green crosses", "blue waves"]
 }

@@ -46,6 +46,7 @@ test "a child with the sheet can follow the key's numbers and words to its answe
 
   expect not painted.has(none)
   expect painted == reader.patches(svg).map(field => field.paint)
+  expect svg.contains(drawing.legend().xml())
   expect not labels[0].is_square
   squares = labels.count(label => label.is_square)
   expect match level {

@@ -21,7 +21,7 @@ fn page(source: Str) -> Element {
 }
 
 // A copier turns what's darker than middle gray black, and the rest white.
-fn copies_as_black(name: Str) -> Bool {
+pub fn copies_as_black(name: Str) -> Bool {
   if name == "white" { return false }
   color = colors.parse(name) else panic("{name} isn't a color")
   expect color.alpha() == 255
@@ -59,6 +59,49 @@ pub fn patches(source: Str) -> List<Patch> {
   group = page(source).only("g")
   (left, top) = origin(group)
   group.all("polygon").map(polygon => patch(polygon, left, top))
+}
+
+// The boxes beside the farm, which are the legend's and the pictures of the rules.
+pub fn boxes(source: Str) -> List<Patch> {
+  page(source).all("polygon").map(polygon => patch(polygon, 0.0, 0.0))
+}
+
+// The words that stand just to the right of a box, from the top down.
+pub fn caption(source: Str, box: Patch) -> List<Text> {
+  (right, bottom) = box.corners.max_by(((x, y)) => x + y) else panic("a box has corners")
+  page(source)
+    .all("text")
+    .filter(
+      line => 0.0 < line.number("x") - right < 100.0 and (line.number("y") - bottom).abs() < 90.0
+    )
+    .sorted_by(line => line.number("y"))
+    .map(line => line.text)
+}
+
+// What a paint looks like: strokes of ink on a ground, in a tile that's repeated.
+pub data Hatching { tile: F64, ground: Text, ink: Text, stroke_width: F64, strokes: Text }
+
+pub fn hatching(source: Str, paint: Paint) -> Hatching {
+  [pattern] = page(source)
+      .only("defs")
+      .all("pattern")
+      .filter(found => found.get("id") == paint.name)
+    else panic("{paint.name} should have one pattern")
+  [ground, strokes] = pattern.children else panic("{paint.name} isn't strokes on a ground")
+  expect ground.name == "rect" and strokes.name == "path" and strokes.get("fill") == "none"
+
+  tile = pattern.get("width")
+  expect pattern.get("patternUnits") == "userSpaceOnUse" and pattern.get("height") == tile
+  expect ground.attributes.size == 3
+    and ground.get("width") == tile
+    and ground.get("height") == tile
+  Hatching {
+    tile: number(tile),
+    ground: ground.get("fill"),
+    ink: strokes.get("stroke"),
+    stroke_width: strokes.number("stroke-width"),
+    strokes: strokes.get("d"),
+  }
 }
 
 // All the text that's printed on the page, ending with any that's on the farm.

@@ -35,3 +35,21 @@ test "it has no numbers, and explains pairs only if they're needed" {
   expect not text.bytes.any(byte => byte.is_digit())
   expect text.contains("the same two paints") == (level != :easy)
 }
+
+test "it has the legend, and the pictures of the rules show what their words say" {
+  page = draw("Test Farm", "", maker.make(Recipe { seed: 1, field_count: 15, level: :easy }))
+  boxes = reader.boxes(page)
+  expect boxes.size == 10 and page.contains(drawing.legend().xml())
+  (two, four) = (boxes[4..6], boxes[6..])
+  expect boxes.all(drawn => drawn.paint is not none)
+
+  expect reader.caption(page, two[1]).join(" ")
+    == "Fields that share a border must have different paints."
+  expect reader.neighbors(two).of == [[1], [0]] and two[0].paint != two[1].paint
+
+  expect reader.caption(page, four[3]).join(" ")
+    == "Fields that only meet at a point may have the same paint."
+  expect reader.neighbors(four).of == [[1, 2], [0, 3], [0, 3], [1, 2]]
+  expect not maps.has_clash(reader.neighbors(four), four.map(drawn => drawn.paint))
+  expect four[0].paint == four[3].paint
+}
