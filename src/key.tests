@@ -47,6 +47,7 @@ test "a child with the sheet can follow the key's numbers and words to its answe
   expect not painted.has(none)
   expect painted == reader.patches(svg).map(field => field.paint)
   expect svg.contains(drawing.legend().xml())
+  expect reader.layout_faults(svg) == []
   expect not labels[0].is_square
   squares = labels.count(label => label.is_square)
   expect match level {
@@ -54,4 +55,14 @@ test "a child with the sheet can follow the key's numbers and words to its answe
     :medium => 1 <= squares <= 2
     :hard => 3 <= squares <= 6
   }
+}
+
+test "the longest key fits on its page, with nothing in the way of anything else" {
+  made = maker.make(Recipe { seed: 5, field_count: 80, level: :hard })
+  expect made.solution.pair_count() == 6
+
+  options = Recipe { seed: u64.max_value(), field_count: 80, level: :medium }.options()
+  svg = draw("Gooseberry Meadow Farm", options, made)
+  expect reader.texts(svg).count(line => line.starts_with("For ")) == 6
+  expect reader.layout_faults(svg) == []
 }

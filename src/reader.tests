@@ -2,6 +2,7 @@
 // geometry. Its lengths are tenths of a millimeter on paper, from the page's top left corner, and
 // it fails the test if they wouldn't print at that size, or if something couldn't be seen.
 import colors
+import math { tau }
 import ./paints { Neighbors, Paint }
 import ./svg { Element, number }
 
@@ -144,6 +145,58 @@ pub fn neighbors(fields: [Patch]) -> Neighbors {
   found
 }
 
+// The part of the page that something takes up.
+data Area { name: Text, left: F64, top: F64, right: F64, bottom: F64 }
+
+fn Area.overlaps(self, other: Area) -> Bool {
+  @left < other.right and other.left < @right and @top < other.bottom and other.top < @bottom
+}
+
+// Fails the test if the text is too small to read. Its width is a guess from its length, which is a
+// little more than prose takes in the pages' fonts.
+fn text_area(line: Element) -> Area {
+  size = line.number("font-size")
+  expect size >= 30.0 and line.children.is_empty()
+
+  letter = if line.attributes.has("font-weight") { 0.7 } else { 0.56 }
+  width = F64(line.text.size) * letter * size
+  anchor = line.attributes.get("text-anchor") else "start"
+  expect anchor is "start" | "middle"
+  left = line.number("x") - if anchor == "middle" { width / 2.0 } else { 0.0 }
+  y = line.number("y")
+  Area { name: line.text, left, top: y - 0.76 * size, right: left + width, bottom: y + 0.24 * size }
+}
+
+// Lists what's too pale, runs off the page or runs into something else. The farm counts as the
+// 180 by 170 mm that any farm is proved to fit in.
+pub fn layout_faults(source: Str) -> List<Text> {
+  root = page(source)
+  (left, top) = origin(root.only("g"))
+  var areas = root.all("text").map(text_area), faults = List<Text>()
+  areas.push(Area { name: "the farm", left, top, right: left + 1800.0, bottom: top + 1700.0 })
+  for box in boxes(source) {
+    [from, _, to, _] = box.corners else panic("a box has four corners")
+    areas.push(Area { name: "a box", left: from.0, top: from.1, right: to.0, bottom: to.1 })
+  }
+
+  for line in root.all("text") {
+    ink = line.attributes.get("fill") else root.get("fill")
+    if not copies_as_black(ink) { faults.push("too pale: {line.text}") }
+  }
+
+  for at, area in areas {
+    if area.left < 10.0 or area.top < 10.0 or area.right > 1890.0 or area.bottom > 2490.0 {
+      faults.push("off the page: {area.name}")
+    }
+
+    for other in areas[..at] {
+      if area.overlaps(other) { faults.push("{area.name} runs into {other.name}") }
+    }
+  }
+
+  faults
+}
+
 // A number on the key, and the field that it stands in.
 pub data Label { number: Int, field: Size, is_square: Bool }
 
@@ -160,14 +213,48 @@ pub fn labels(source: Str) -> List<Label> {
     expect plate.name is "rect" | "circle" and digits.name == "text"
     (x, y) = (left + digits.number("x"), top + digits.number("y"))
     expect fields.count(field => is_inside(field, x, y)) == 1
+    field = fields.find_where(field => is_inside(field, x, y)) else panic("it was counted")
+
+    // The number stands out from its plate, and the plate hides none of the field's borders.
+    expect copies_as_black(digits.get("fill")) != copies_as_black(plate.get("fill"))
+    (under, over) = (plate_area(plate), text_area(digits))
+    expect under.left <= over.left and over.right <= under.right
+    expect under.top <= over.top and over.bottom <= under.bottom
+    expect rim(plate).all(((u, v)) => is_inside(fields[field], left + u, top + v))
+
     found.push(Label {
       number: digits.text.to_int() else panic("{digits.text} isn't a number"),
-      field: fields.find_where(field => is_inside(field, x, y)) else panic("it was counted"),
+      field,
       is_square: plate.name == "rect",
     })
   }
 
   found.sorted_by(label => label.number)
+}
+
+fn plate_area(plate: Element) -> Area {
+  if plate.name == "circle" {
+    (x, y, r) = (plate.number("cx"), plate.number("cy"), plate.number("r"))
+    return Area { name: "a plate", left: x - r, top: y - r, right: x + r, bottom: y + r }
+  }
+
+  (left, top) = (plate.number("x"), plate.number("y"))
+  (right, bottom) = (left + plate.number("width"), top + plate.number("height"))
+  Area { name: "a plate", left, top, right, bottom }
+}
+
+// Points on the edge of a plate.
+fn rim(plate: Element) -> List<(F64, F64)> {
+  Area { left, top, right, bottom, .. } = plate_area(plate)
+  if plate.name == "rect" {
+    return [(left, top), (right, top), (right, bottom), (left, bottom)]
+  }
+
+  radius = plate.number("r")
+  List.filled_by(16, at => {
+    angle = tau * F64(at) / 16.0
+    (left + radius * (1.0 + angle.cos()), top + radius * (1.0 + angle.sin()))
+  })
 }
 
 // A ray from a point inside crosses the outline an odd number of times.

@@ -53,3 +53,8 @@ test "it has the legend, and the pictures of the rules show what their words say
   expect not maps.has_clash(reader.neighbors(four), four.map(drawn => drawn.paint))
   expect four[0].paint == four[3].paint
 }
+
+test "it fits on its page, with nothing in the way of anything else" {
+  made = maker.make(Recipe { seed: 1, field_count: 20, level: each(Level.all) })
+  expect reader.layout_faults(draw("Test Farm", "--seed 1", made)) == []
+}
