@@ -1,0 +1,108 @@
+// Runs in the browser for print.sh. It makes a black and white copy of each page, and looks at it as
+// a child would. Lengths are in tenths of a millimeter on paper, and so are the copy's pixels.
+const perCssPixel = 254 / 96;
+const hatchings = { red: "stripes", yellow: "dots", green: "crosses", blue: "waves" };
+
+// Returns a function that says whether the copy is black at a point.
+function photocopy(image) {
+  const [width, height] = [1900, 2500];
+  const canvas = Object.assign(document.createElement("canvas"), { width, height });
+  const context = canvas.getContext("2d");
+  context.drawImage(image, 0, 0, width, height);
+  const pixels = context.getImageData(0, 0, width, height).data;
+  return (x, y) => {
+    const at = 4 * (Math.floor(y) * width + Math.floor(x));
+    const gray = 0.299 * pixels[at] + 0.587 * pixels[at + 1] + 0.114 * pixels[at + 2];
+    return pixels[at + 3] === 255 && gray < 128;
+  };
+}
+
+// Returns the width and height of the largest black mark in a 5 mm square, which fits in any field.
+function largestMark(isBlack, center) {
+  const unseen = new Set();
+  for (let x = -25; x < 25; x++) {
+    for (let y = -25; y < 25; y++) {
+      if (isBlack(center.x + x, center.y + y)) unseen.add(`${x},${y}`);
+    }
+  }
+
+  let largest = [];
+  for (const start of unseen) {
+    unseen.delete(start);
+    const mark = [start.split(",").map(Number)];
+    for (const [x, y] of mark) {
+      for (const next of [[x - 1, y], [x + 1, y], [x, y - 1], [x, y + 1]]) {
+        if (unseen.delete(next.join())) mark.push(next);
+      }
+    }
+    if (mark.length > largest.length) largest = mark;
+  }
+
+  return [0, 1].map(axis => new Set(largest.map(pixel => pixel[axis])).size);
+}
+
+function hatchingAt(isBlack, center) {
+  const [width, height] = largestMark(isBlack, center);
+  const both = (low, high) => [width, height].every(size => low <= size && size <= high);
+  if (both(0, 0)) return "blank";
+  if (both(4, 10)) return "dots";
+  if (both(14, 24)) return "crosses";
+  if (both(28, 50)) return "stripes";
+  if (width === 50 && 8 <= height && height <= 24) return "waves";
+  return `marks of ${width} by ${height}`;
+}
+
+function sidesOf(polygon) {
+  const corners = Array.from(polygon.points, point => {
+    const { x, y } = point.matrixTransform(polygon.getCTM());
+    return { x: x * perCssPixel, y: y * perCssPixel };
+  });
+  return corners.map((from, at) => [from, corners[(at + 1) % corners.length]]);
+}
+
+function centerOfGravity(sides) {
+  const sum = f => sides.reduce((total, [a, b]) => total + f(a, b) * (a.x * b.y - b.x * a.y), 0);
+  const weight = sum(() => 3);
+  return { x: sum((a, b) => a.x + b.x) / weight, y: sum((a, b) => a.y + b.y) / weight };
+}
+
+function* faultsOfFields(svg, isBlack, isKey) {
+  for (const [at, polygon] of svg.querySelectorAll("polygon").entries()) {
+    const sides = sidesOf(polygon);
+    for (const [a, b] of sides) {
+      const isInked = share => isBlack(a.x + share * (b.x - a.x), a.y + share * (b.y - a.y));
+      if (![0.1, 0.3, 0.5, 0.7, 0.9].every(isInked)) yield `shape ${at} has a broken border`;
+    }
+
+    if (isKey && polygon.closest("#farm")) continue;  // A number may stand in its middle.
+    const paint = polygon.getAttribute("fill").match(/#(\w+)/)?.[1];
+    const [meant, seen] = [hatchings[paint] ?? "blank", hatchingAt(isBlack, centerOfGravity(sides))];
+    if (seen !== meant) yield `shape ${at} should show ${meant}, and shows ${seen}`;
+  }
+}
+
+function* faultsOfLayout(svg) {
+  const paper = svg.getBoundingClientRect();
+  const size = [paper.width, paper.height].map(length => Math.round(length * perCssPixel));
+  if (size.join() !== "1900,2500") yield `the page is ${size.join(" by ")}`;
+
+  for (const element of svg.querySelectorAll("text, polygon")) {
+    const { left, top, right, bottom } = element.getBoundingClientRect();
+    if (left < paper.left || top < paper.top || right > paper.right || bottom > paper.bottom) {
+      yield `off the page: ${element.textContent || element.tagName}`;
+    }
+  }
+}
+
+window.onload = () => {
+  const pages = Array.from(document.querySelectorAll("div"));
+  const faults = pages.flatMap(({ title, children: [svg, image] }) => {
+    const isKey = title.startsWith("key");
+    const found = [...faultsOfLayout(svg), ...faultsOfFields(svg, photocopy(image), isKey)];
+    return found.map(fault => `${title}: ${fault}`);
+  });
+
+  const report = document.createElement("pre");
+  report.textContent = [`${pages.length} pages have ${faults.length} faults`, ...faults].join("\n");
+  document.body.replaceChildren(report);
+};

@@ -1,0 +1,30 @@
+#!/bin/sh
+# Has Chromium draw the built program's pages, and checks the picture by print.js. The tests in src/
+# only read the SVG, so they can't see what a hatching looks like, or how wide words really are.
+set -eu
+
+if ! browser=$(command -v chromium || command -v chromium-browser); then
+  echo "Chromium isn't installed" > "$SKIP_FILE"
+  exit 0
+fi
+
+cp "$(dirname "$0")/print.js" .
+echo '<!doctype html><body style="margin: 0"><script src="print.js"></script>' > pages.html
+
+# Adds a page both as elements, to be measured, and as an image, whose pixels can be read.
+add_page() {
+  echo "<div title='$1'>$(cat "$2")<img src='data:image/svg+xml;base64,$(base64 < "$2")'></div>"
+}
+
+# The first of these has the longest key, with six pairs.
+for options in "-s 5 -n 80 -l hard" "-s 1 -n 30 -l medium" "-s 1 -n 15 -l easy"; do
+  "$PROGRAM" $options --out sheet.svg --key key.svg 2> log
+  add_page "sheet $options" sheet.svg >> pages.html
+  add_page "key $options" key.svg >> pages.html
+done
+
+# It opens only these pages, so it needs no sandbox, which it can't have when it's run as root.
+timeout 120 "$browser" --headless --no-sandbox --disable-background-networking \
+  --user-data-dir="$PWD/profile" --dump-dom "file://$PWD/pages.html" > report.html 2> log \
+  || { cat log; exit 1; }
+grep -q '<pre>6 pages have 0 faults' report.html || { head -n 40 report.html | cut -c -200; exit 1; }
