@@ -57,12 +57,30 @@ test "a child with the sheet can follow the key's numbers and words to its answe
   }
 }
 
-test "the longest key fits on its page, with nothing in the way of anything else" {
-  made = maker.make(Recipe { seed: 5, field_count: 80, level: :hard })
-  expect made.solution.pair_count() == 6
+fn with_six_pairs() -> Puzzle {
+  for seed in 5..50 {
+    made = maker.make(Recipe { seed: u64(seed), field_count: 80, level: :hard })
+    if made.solution.pair_count() == 6 { return made }
+  }
 
+  panic("no hard puzzle has six pairs")
+}
+
+test "the longest key fits on its page, with nothing in the way of anything else" {
+  made = with_six_pairs()
   options = Recipe { seed: u64.max_value(), field_count: 80, level: :medium }.options()
   svg = draw("Gooseberry Meadow Farm", options, made)
   expect reader.texts(svg).count(line => line.starts_with("For ")) == 6
   expect reader.layout_faults(svg) == []
+}
+
+test "it says what a round number means, and a square one if there is one" {
+  level = each(Level.all)
+  lines =
+    reader.texts(draw("Test Farm", "", maker.make(Recipe { seed: 1, field_count: 20, level })))
+  expect lines.has(
+    "Go in order. When you reach a round number, its neighbors already have the other three paints."
+  )
+  expect lines.has("A square number needs a pair of its neighbors, which also border each other:")
+    == (level != :easy)
 }

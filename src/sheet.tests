@@ -58,3 +58,21 @@ test "it fits on its page, with nothing in the way of anything else" {
   made = maker.make(Recipe { seed: 1, field_count: 20, level: each(Level.all) })
   expect reader.layout_faults(draw("Test Farm", "--seed 1", made)) == []
 }
+
+test "it says what to do, and its tips are the steps that the key is proved to take" {
+  level = each(Level.all)
+  lines =
+    reader.texts(draw("Test Farm", "", maker.make(Recipe { seed: 1, field_count: 20, level })))
+  expect lines[1] == "Paint every white field. There is just one way, and you never need to guess."
+
+  elimination = "Look for a white field whose neighbors already have three different paints."
+  if level == :easy {
+    expect lines.last_items(2) == [elimination, "Only one paint is left for it!"]
+  } else {
+    expect lines.last_items(3) == [
+      elimination,
+      "Stuck? Find two white neighbors that can only have the same two paints.",
+      "They use up both, so a field that borders the two of them can't have either.",
+    ]
+  }
+}

@@ -16,8 +16,13 @@ add_page() {
   echo "<div title='$1'>$(cat "$2")<img src='data:image/svg+xml;base64,$(base64 < "$2")'></div>"
 }
 
-# The first of these has the longest key, with six pairs.
-for options in "-s 5 -n 80 -l hard" "-s 1 -n 30 -l medium" "-s 1 -n 15 -l easy"; do
+# Finds a puzzle with the longest key, which explains six pairs.
+for seed in $(seq 5 50); do
+  "$PROGRAM" -s "$seed" -n 80 -l hard --out sheet.svg --key key.svg 2> log
+  if [ "$(grep -c '>For ' key.svg)" = 6 ]; then break; fi
+done
+
+for options in "-s $seed -n 80 -l hard" "-s 1 -n 30 -l medium" "-s 1 -n 15 -l easy"; do
   "$PROGRAM" $options --out sheet.svg --key key.svg 2> log
   add_page "sheet $options" sheet.svg >> pages.html
   add_page "key $options" key.svg >> pages.html
