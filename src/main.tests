@@ -1,5 +1,5 @@
 // These tests run the real main on a simulated machine.
-import server/scenarios { CommandResult, read_file, run_command }
+import server/scenarios { CommandResult, read_file, run_command, write_file }
 import ./reader
 
 fn with_tool(scene: fn()) { scenarios.run(main, autostart: false, files: [], scene) }
@@ -98,5 +98,22 @@ test "a key that can't be saved exits with 1" with scenarios {
   with_tool(() => {
     result = run_command("--key missing/key.svg")
     expect result.exit_code == 1 and result.stderr.contains("couldn't write the key")
+  })
+}
+
+test "the sheet stays if the key can't be saved" with scenarios {
+  with_tool(() => {
+    expect run_command("--seed 1 --out sheet.svg --key missing/key.svg").exit_code == 1
+    expect read_file("sheet.svg") == run_command("--seed 1").stdout
+  })
+}
+
+test "files that are already there are replaced" with scenarios {
+  with_tool(() => {
+    write_file("sheet.svg", "old ".repeat(10_000))
+    write_file("key.svg", "old ".repeat(10_000))
+    expect run_command("--seed 1 --out sheet.svg --key key.svg").exit_code == 0
+    expect read_file("sheet.svg") == run_command("--seed 1 --key new.svg").stdout
+    expect read_file("key.svg") == read_file("new.svg")
   })
 }

@@ -1,5 +1,8 @@
+import ./drawing
 import ./maps
+import ./paints { Paint }
 import ./plots
+import ./reader
 
 test "makes a puzzle at the smallest, the usual and the largest size" {
   field_count = each(15, 30, 80)
@@ -24,4 +27,20 @@ test "the seed decides the puzzle" {
   expect make(recipe).farm.fields == make(recipe).farm.fields
   expect make(recipe).clues == make(recipe).clues
   expect make(recipe).farm.fields != make(Recipe { ..recipe, seed: 2 }).farm.fields
+}
+
+// The proofs take neighbors to be fields with a whole side in common. The reader takes them to be
+// fields whose outlines run along each other at all, as a child would.
+test "a clear farm has no holes, and has the neighbors that it seems to" (
+  count: FieldCount,
+  seed: u64,
+) {
+  var rng = random.new(seed)
+  var fields = dividing.divide(count, edit rng)
+  mending.mend(edit fields)
+  land = Farm.new(fields) catch farm.Flaw(_) { return }
+  expect plots.fit_together(land.fields)
+
+  page = drawing.page("", "", [drawing.map(land, List<Paint?>.filled(count, none), [])])
+  expect reader.neighbors(reader.patches(page)).of == land.neighbors().of
 }
