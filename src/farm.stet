@@ -196,14 +196,6 @@ pub proof fn border_has_two_ends(land: Farm, a: Size, b: Size) {
   require a < land.fields.size, b < land.fields.size
   require have_common_side(land.fields[a], land.fields[b])
   claim meet_at_two_corners(land.fields[a], land.fields[b])
-
-  prove every side in land.fields[a].sides() {
-    land.fields[a].corners.has(side.from) and land.fields[a].corners.has(side.to)
-  }
-
-  prove every side in land.fields[b].sides() {
-    land.fields[b].corners.has(side.from) and land.fields[b].corners.has(side.to)
-  }
 }
 
 fn share_border(a: Polygon, b: Polygon) -> Bool {

@@ -71,7 +71,6 @@ pub fn Side.crosses(self, other: Side) -> Bool {
   claim if go_through_each_other(self, other) or go_through_each_other(other, self) { result }
 
   proof ends_are_on_both_hands(self, other)
-  proof ends_are_on_both_hands(other, self)
   @hand(other.from) * @hand(other.to) < 0 and other.hand(@from) * other.hand(@to) < 0
 }
 

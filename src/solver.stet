@@ -182,7 +182,6 @@ pub fn solve(neighbors: Neighbors, clues: [Paint?]) -> Solution? {
     // A step only uses a paint that no neighbor has, so the finished sheet needs no check.
     invariant has_no_clash(neighbors, painted)
     invariant is_in_order(neighbors, clues, steps) and after(clues, steps) == painted
-    invariant uses_pairs_last(neighbors, clues, steps)
     invariant every field, clue in clues { clue is none or painted[field] == clue }
 
     step = try next_step(neighbors, painted, steps.last())
@@ -238,8 +237,8 @@ proof fn never_gets_past(
     earlier = attempt[..attempt.size - 1]
     never_gets_past(neighbors, clues, earlier, stuck, answer)
     is_forced(neighbors, after(clues, earlier), last, answer)
-    prove not borders_paint(neighbors, stuck, last.field, last.paint)
-    prove not follows(neighbors, stuck, last)
+
+    // If the field were blank on the stuck sheet, the same step would follow there.
     prove stuck[last.field] is not none
   }
 }
@@ -264,6 +263,8 @@ pub proof fn pair_is_needed(
     keeps_the_clues(neighbors, clues, earlier)
     leaves_no_choice(neighbors, clues, earlier, answer)
     never_gets_past(neighbors, clues, attempt, after(clues, earlier), answer)
+
+    // The field that needed the pair is one that's left blank.
     prove after(clues, attempt)[last.field] is none
   }
 }

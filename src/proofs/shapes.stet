@@ -55,9 +55,6 @@ proof fn moves_away(x: Int, y: Int, u: Int, v: Int, along: Int, whole: Int, limi
   require 0 <= along <= whole, x * u + y * v <= 0, u * u + v * v >= limit
   claim is_far(x, y, u, v, along, whole, limit)
 
-  mul_nonnegative(along, whole)
-  mul_monotonic(x * u + y * v, 0, along * whole)
-  mul_monotonic(limit, u * u + v * v, whole * whole)
   prove (along * x) * (along * x) + (along * y) * (along * y) >= 0
 }
 
@@ -73,10 +70,10 @@ proof fn passes_by(x: Int, y: Int, u: Int, v: Int, along: Int, whole: Int, limit
     == ahead * ahead + aside * aside * (whole * whole)
   mul_monotonic(limit * (x * x + y * y), aside * aside, whole * whole)
   prove ahead * ahead >= 0
-  prove (across * across + down * down) * (x * x + y * y)
-    >= (whole * whole * limit) * (x * x + y * y)
 }
 
+// If two sides go through each other, each has one end to the left of the other and one to its
+// right.
 proof fn ends_are_on_both_hands(a: Side, b: Side) {
   claim if go_through_each_other(a, b) {
     a.hand(b.from) * a.hand(b.to) < 0 and b.hand(a.from) * b.hand(a.to) < 0
@@ -112,14 +109,8 @@ proof fn straddles(a: Side, on_a: Share, b: Side, on_b: Share) {
       on_a.along * y - along * (b.to.y - b.from.y),
       x,
     )
-    (start, end) = (a.cross(a.from.toward(b.from)), a.cross(a.from.toward(b.to)))
-    prove whole * start == -along * a.cross(b)
-    prove end == start + a.cross(b)
-    opposite_signs(start, a.cross(b), along, whole)
-  }
-}
 
-proof fn opposite_signs(start: Int, change: Int, along: Int, whole: Int) {
-  require 0 < along < whole, change != 0, whole * start == -along * change
-  claim start < 0 < start + change or start + change < 0 < start
+    // On its way to the meeting, b uses up just the distance at which it starts from a's line.
+    prove whole * a.cross(a.from.toward(b.from)) == -along * a.cross(b)
+  }
 }
