@@ -37,22 +37,37 @@ to a hard one three to six times.
 For every puzzle that's made:
 - Two fields are neighbors exactly when their outlines have a side in common. The sides join each
   corner to the next, and the last to the first. Fields that only meet at a point aren't neighbors.
-- No corner is within 4 mm of a side that doesn't end there. No sides cross, or part at under 36
-  degrees, and at most four meet at a corner.
 - The answer paints every field, keeps the given ones, and has no neighbors that match.
 - No other coloring does that.
 - Each of the key's steps follows from the given fields and the earlier steps, by elimination or by
   a pair, and the steps end at the answer.
 - The key uses a pair only when elimination is stuck, and elimination alone can't finish a medium or
   a hard puzzle in any order.
+- It has the number of fields and the level that were asked for, and the sheet and the key are drawn
+  from the same puzzle.
 
-These are checked on every run, and a farm or a puzzle that fails is thrown away:
-- No border is under 5 mm, more than half of the fields are blank, the first step needs no pair, and
-  the number of pairs suits the level. It's proved that no puzzle gets past these checks.
-- Each field has room for its number. This check is only tested.
+These are checked on every run, and a farm or a puzzle that fails is thrown away. It's proved that
+none gets past the checks:
+- The farm fits in 180 by 170 mm, and no side is under 5 mm.
+- No corner is within 4 mm of a side that doesn't end there.
+- No sides cross or part at under 36 degrees, and at most four meet at a corner.
+- More than half of the fields are blank, the first step needs no pair, and the number of pairs
+  suits the level.
 
-These are only tested:
-- The drawing. Tests read the SVG back, measure its borders, count its answers by trying every
-  paint, and follow the key's numbers and words.
-- That the farm has as many fields as were asked for, and that they fit together.
-- That a puzzle is found at all. A script makes one at every size and level.
+The proofs stop at the puzzle that's handed to the drawing code. They say nothing about the SVG, and
+their millimeters are only real ones if it's drawn and printed at full size. Nor do they say that a
+puzzle is ever found.
+
+## What's only tested
+- **The pages.** Tests read the SVG back at its printed size, measure its borders, count its answers
+  by trying every paint, and follow the key's numbers and words. They check the legend, the pictures
+  of the rules, and that no words overlap or leave the page, by an estimate of their width.
+- **A black and white copy.** Tests check that each hatching is dark on a light ground.
+  test/print.sh has Chromium draw a few pages, turns them black and white, and finds each border,
+  and each paint by the shape of its hatching. It's skipped where there's no Chromium. Nothing has
+  been tried on a real printer or copier.
+- **Room for the numbers.** That each field has it is checked on every run, but the check isn't proved.
+- **The farm's shape.** That the fields fit together with no holes or overlaps, and which short
+  borders are removed and which lengthened.
+- **That a puzzle is found at all.** test/run.sh makes one at every size and level.
+- **The command.** Its files, messages and exit codes, and that the same options give the same puzzle.
