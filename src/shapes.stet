@@ -22,7 +22,12 @@ fn nearest_coordinate(value: F64) -> Coordinate {
 
 fn Point.toward(self, to: Point) -> Side { Side { from: self, to } }
 
-pub fn Side.reversed(self) -> Side { Side { from: @to, to: @from } }
+pub fn Side.reversed(self) -> Side {
+  claim result.from == @to and result.to == @from
+
+  Side { from: @to, to: @from }
+}
+
 pub fn Side.vector(self) -> Vec2<F64> { @to.vector() - @from.vector() }
 pub fn Side.ends_at(self, point: Point) -> Bool { @from == point or @to == point }
 
