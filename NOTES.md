@@ -7,6 +7,8 @@
 - **How short is "too short to see clearly"?** Taken as under 5 mm on the printed page.
 - **How big may a farm be?** The spec gives no sizes. It's 15 to 80 fields, on one page. Smaller
   farms almost never have a hard puzzle that's mostly blank, and larger ones are too cramped.
+- **Must the same options make the same puzzle in a later version?** Taken as no, so no test holds a
+  seed to its puzzle. A lost key should be made again by the version that made the sheet.
 
 ## Rules that must always hold
 1. Fields that share a border never have the same paint. Meeting at a point doesn't count.
