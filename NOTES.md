@@ -29,5 +29,5 @@
 - Both pages have the farm's name, which comes from the options. Two farms may get the same name.
 - The sheet's file has its options in a `<desc>`, which isn't printed.
 - Existing files are replaced. The sheet is written first, and stays if the key can't be. The key is
-  refused if `--key` and `--out` are the same file.
+  refused if it would go where the sheet went, whether that's `--out` or standard output.
 - It exits with 2 for a wrong option, and with 1 if it can't write a page or finds no puzzle.

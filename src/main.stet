@@ -38,15 +38,26 @@ claim before key.draw(_, _, made) {
   any sheet.draw(_, _, drawn) returned _ { drawn == made }
 }
 
+const standard_output: Path = "/dev/stdout"
+
+// Returns the names of where the sheet went. Standard output may be the very file that `out` names,
+// which can only be seen before the save replaces it.
+fn save_sheet(out: Path?, svg: Str) -> List<Path> {
+  var places: List<Path> = [out else standard_output]
+  if out is some(path) and io.is_same_file(path, standard_output) { places.push(standard_output) }
+  io.save_or_print(out, add => add(svg))
+  places
+}
+
 type SameFile {}
 
 SameFile is Shown {
-  fn text(self) -> LogLine { "--key and --out are the same file" }
+  fn text(self) -> LogLine { "--key is the same file as the sheet" }
 }
 
 // Call this after the sheet is saved, since only a file that exists can be known by another name.
-fn save_key(path: Path, sheet_path: Path?, svg: Str) {
-  if sheet_path is some(other) and io.is_same_file(path, other) { fail SameFile {} }
+fn save_key(path: Path, sheet_places: [Path], svg: Str) {
+  if sheet_places.any(place => io.is_same_file(path, place)) { fail SameFile {} }
   io.save_or_print(path, add => add(svg))
 }
 
@@ -59,15 +70,12 @@ fn main() -> u8 {
   }
 
   name = names.farm_name(recipe)
-  io.save_or_print(
-    options.out?.path(),
-    add => add(sheet.draw(name, recipe.options(), made)),
-  ) catch e {
+  sheet_places = save_sheet(options.out?.path(), sheet.draw(name, recipe.options(), made)) catch e {
     return io.report(1, "four-paints: couldn't write the sheet: {e}")
   }
 
   if options.key is some(file) {
-    save_key(file.path(), options.out?.path(), key.draw(name, recipe.options(), made)) catch e {
+    save_key(file.path(), sheet_places, key.draw(name, recipe.options(), made)) catch e {
       return io.report(1, "four-paints: couldn't write the key: {e}")
     }
   }

@@ -87,7 +87,7 @@ test "the key never takes the sheet's place" with scenarios {
     result = run_command("--seed 1 --out page.svg --key {each("page.svg", "./page.svg")}")
     expect result == CommandResult {
       exit_code: 1,
-      stderr: "four-paints: couldn't write the key: --key and --out are the same file\n",
+      stderr: "four-paints: couldn't write the key: --key is the same file as the sheet\n",
     }
 
     expect read_file("page.svg") == run_command("--seed 1").stdout
