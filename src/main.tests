@@ -108,6 +108,15 @@ test "the sheet stays if the key can't be saved" with scenarios {
   })
 }
 
+test "a new sheet's options are given even if its key can't be saved" with scenarios {
+  with_tool(() => {
+    first = run_command("--key missing/key.svg")
+    expect first.exit_code == 1 and first.stderr.contains("--seed")
+    (_, some(options)) = first.stderr.lines()[0].cut(':') else panic("there are no options")
+    expect run_command(options.trim()).stdout == first.stdout
+  })
+}
+
 test "files that are already there are replaced" with scenarios {
   with_tool(() => {
     write_file("sheet.svg", "old ".repeat(10_000))
