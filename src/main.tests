@@ -117,6 +117,19 @@ test "a new sheet's options are given even if its key can't be saved" with scena
   })
 }
 
+test "whatever fails, a printed sheet comes with its options" with scenarios {
+  key_path = each("key.svg", "missing/key.svg", "old.svg", "old.svg/key.svg", ".")
+  with_tool(() => {
+    write_file("old.svg", "old")
+    result = simulate(() => run_command("-s 4 -n 15 -l easy --key {key_path}"))
+
+    // If standard error itself fails, there's nowhere to give them.
+    if result.stdout.ends_with("</svg>\n") and not Stderr.write returned :failed(_) {
+      expect result.stderr.contains(": --seed 4 --fields 15 --level easy\n")
+    }
+  })
+}
+
 test "files that are already there are replaced" with scenarios {
   with_tool(() => {
     write_file("sheet.svg", "old ".repeat(10_000))
