@@ -28,6 +28,7 @@
 - In the key, the given fields have no number, and a step that needs a pair has a square one.
 - Both pages have the farm's name, which comes from the options. Two farms may get the same name.
 - The sheet's file has its options in a `<desc>`, which isn't printed.
+- The options go to standard error before either page is written, so they're there even if one fails.
 - Existing files are replaced. The sheet is written first, and stays if the key can't be. The key is
   refused if it would go where the sheet went, whether that's `--out` or standard output.
 - It exits with 2 for a wrong option, and with 1 if it can't write a page or finds no puzzle.

@@ -69,7 +69,10 @@ fn main() -> u8 {
     return io.report(1, "four-paints: found no puzzle for seed {seed}, so try another")
   }
 
+  // The options come first, so that if a sheet gets out and its key doesn't, it can be made again.
   name = names.farm_name(recipe)
+  io.print_error("{name}: {recipe.options()}")
+
   sheet_places = save_sheet(options.out?.path(), sheet.draw(name, recipe.options(), made)) catch e {
     return io.report(1, "four-paints: couldn't write the sheet: {e}")
   }
@@ -80,6 +83,5 @@ fn main() -> u8 {
     }
   }
 
-  io.print_error("{name}: {recipe.options()}")
   0
 }

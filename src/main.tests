@@ -84,13 +84,14 @@ test "the key belongs to the sheet, even when the seed is new" with scenarios {
 
 test "the key never takes the sheet's place" with scenarios {
   with_tool(() => {
+    alone = run_command("--seed 1")
     result = run_command("--seed 1 --out page.svg --key {each("page.svg", "./page.svg")}")
     expect result == CommandResult {
       exit_code: 1,
-      stderr: "four-paints: couldn't write the key: --key is the same file as the sheet\n",
+      stderr: "{alone.stderr}four-paints: couldn't write the key: --key is the same file as the sheet\n",
     }
 
-    expect read_file("page.svg") == run_command("--seed 1").stdout
+    expect read_file("page.svg") == alone.stdout
   })
 }
 
