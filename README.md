@@ -35,8 +35,9 @@ to a hard one three to six times.
 
 ## What's proved
 For every puzzle that's made:
-- Two fields are neighbors exactly when their outlines have a side in common. The sides join each
-  corner to the next, and the last to the first. Fields that only meet at a point aren't neighbors.
+- Two fields are neighbors exactly when their outlines go along the same side in opposite directions,
+  as those of fields that lie on either side of it do. The sides join each corner to the next, and
+  the last to the first. Fields that only meet at a point aren't neighbors.
 - The answer paints every field, keeps the given ones, and has no neighbors that match.
 - No other coloring does that.
 - Each of the key's steps follows from the given fields and the earlier steps, by elimination or by
@@ -67,7 +68,8 @@ puzzle is ever found.
   and each paint by the shape of its hatching. It's skipped where there's no Chromium. Nothing has
   been tried on a real printer or copier.
 - **Room for the numbers.** That each field has it is checked on every run, but the check isn't proved.
-- **The farm's shape.** That the fields fit together with no holes or overlaps, and which short
-  borders are removed and which lengthened.
+- **The farm's shape.** That the fields fit together with no holes or overlaps, that every outline
+  goes clockwise, and which short borders are removed and which lengthened. No check on a run looks
+  for a hole, or for a field inside another.
 - **That a puzzle is found at all.** test/run.sh makes one at every size and level.
 - **The command.** Its files, messages and exit codes, and that the same options give the same puzzle.

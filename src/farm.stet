@@ -83,7 +83,8 @@ spec fn make_a_wedge(a: Side, b: Side) -> Bool {
   a.from == b.from and a.to != b.to and 4 * (x * v - y * u).abs() < 3 * (x * u + y * v)
 }
 
-// Fails with a Flaw unless anyone can see which of the fields are neighbors.
+// Fails with a Flaw unless anyone can see which of the fields are neighbors. It takes for granted
+// that no field lies inside another, which dividing and mending never bring about.
 pub fn Farm.new(take fields: List<Polygon>) -> Farm {
   claim if succeeds { result.fields == fields }
 
