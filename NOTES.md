@@ -9,6 +9,15 @@
   farms almost never have a hard puzzle that's mostly blank, and larger ones are too cramped.
 - **Must the same options make the same puzzle in a later version?** Taken as no, so no test holds a
   seed to its puzzle. A lost key should be made again by the version that made the sheet.
+- **How few are "a few painted fields"?** Taken as under half, since the spec also says that most are
+  cleared. About 35% are given, and from 23% to 49% in a sample. A lower limit would make a run slower,
+  and might leave a small farm with no puzzle.
+- **Must a hard puzzle need three pairs in any order?** Taken as no: a level counts the pairs in the
+  key's order. With a luckier choice of pairs, about a third of hard puzzles need just one, and a
+  third just two. The alternative is to count the fewest, which would change what each seed makes.
+- **Must the farms in one class have different names?** Taken as no. There are 640 names, so among 30
+  sheets it's even odds that two share one, and their keys have to be told apart by the map. The
+  alternative is a longer name.
 
 ## Rules that must always hold
 1. Fields that share a border never have the same paint. Meeting at a point doesn't count.
@@ -31,4 +40,5 @@
 - The options go to standard error before either page is written, so they're there even if one fails.
 - Existing files are replaced. The sheet is written first, and stays if the key can't be. The key is
   refused if it would go where the sheet went, whether that's `--out` or standard output.
-- It exits with 2 for a wrong option, and with 1 if it can't write a page or finds no puzzle.
+- It exits with 2 for a wrong option, and with 1 if it can't write a page or finds no puzzle. If
+  the sheet's pipe has been closed, it ends quietly with 141, and writes no key.

@@ -22,7 +22,8 @@ Build it with `stet build`, which writes tmp/main. Then:
 | `-k`, `--key` | Where to save the key. Without it, there's no key. |
 
 The options that make the same puzzle again go to standard error, and are on the key. Print the
-pages from a browser at full size. They're 190 by 250 mm, to fit both A4 and Letter.
+pages from a browser at full size. They're 190 by 250 mm, to fit both A4 and Letter. On A4,
+side margins of over 10 mm make the browser shrink them.
 
 ## Solving a puzzle
 Fields that share a border have different paints. Meeting at a point doesn't count.
@@ -73,3 +74,5 @@ puzzle is ever found.
   for a hole, or for a field inside another.
 - **That a puzzle is found at all.** test/run.sh makes one at every size and level.
 - **The command.** Its files, messages and exit codes, and that the same options give the same puzzle.
+  test/outputs.sh checks that the key doesn't replace the sheet or get added to it, by files, links,
+  pipes and standard output.
