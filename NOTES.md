@@ -1,23 +1,10 @@
 # Notes
 
 ## Open questions about the spec
-- **What is "reasoning about pairs of colors"?** Taken as one rule. If two neighbors can each only
-  have the same two paints, they use up both, so a field that borders the two of them has neither.
-  No puzzle needs longer chains, or notes that are carried from one step to the next.
-- **How short is "too short to see clearly"?** Taken as under 5 mm on the printed page.
-- **How big may a farm be?** The spec gives no sizes. It's 15 to 80 fields, on one page. Smaller
-  farms almost never have a hard puzzle that's mostly blank, and larger ones are too cramped.
-- **Must the same options make the same puzzle in a later version?** Taken as no, so no test holds a
-  seed to its puzzle. A lost key should be made again by the version that made the sheet.
-- **How few are "a few painted fields"?** Taken as under half, since the spec also says that most are
-  cleared. About 35% are given, and from 23% to 49% in a sample. A lower limit would make a run slower,
-  and might leave a small farm with no puzzle.
-- **Must a hard puzzle need three pairs in any order?** Taken as no: a level counts the pairs in the
-  key's order. With a luckier choice of pairs, about a third of hard puzzles need just one, and a
-  third just two. The alternative is to count the fewest, which would change what each seed makes.
-- **Must the farms in one class have different names?** Taken as no. There are 640 names, so among 30
-  sheets it's even odds that two share one, and their keys have to be told apart by the map. The
-  alternative is a longer name.
+- **Does the key need the pair's picture too?** Taken as no. The picture goes with the pair tip, on
+  every medium or hard sheet, alone or in a set. A key explains its pairs by the fields of its own map.
+- **What is a "character" of a name?** Taken as what a reader sees as one, so a letter and its accents
+  count once however they're stored. The control characters are Unicode's, such as a tab.
 
 ## Rules that must always hold
 1. Fields that share a border never have the same paint. Meeting at a point doesn't count.
@@ -27,18 +14,49 @@
 4. I can see whether two fields are neighbors: no border is too short, and no gap too narrow.
 5. Most of the fields are left for me to paint.
 6. I can do the puzzle from a black and white copy, since each paint has its own hatching.
+7. No two children in a set get the same map or the same farm name.
+8. Each child gets exactly one sheet, of the level and size asked for, and the key with that child's
+   name and farm solves it.
+9. Every sheet in a set, as printed, keeps every rule that a single sheet keeps.
 
 ## Other rules
+### Settled by the owner
+- "Reasoning about pairs of colors" is one rule. If two neighbors can each only have the same two
+  paints, they use up both, so a field that borders the two of them has neither. No puzzle needs
+  longer chains, or notes that are carried from one step to the next.
+- "Too short to see clearly" is under 5 mm on the printed sheet.
+- A farm has 15 to 80 fields, on one page.
+- A seed needn't keep its puzzle in a later version.
+- "A few painted fields" is under half of them.
+- A level counts the pairs in the key's order, though another order may need fewer.
+- Farm names differ within a set. Farms from separate runs may share one.
+
+### The puzzle and its pages
 - A border of up to 2 mm is shrunk to a point, so its fields stop being neighbors. It's lengthened
   to about 6.5 mm if it's longer, if more than four sides would meet there, or if it's a triangle's.
 - At most four sides meet at any corner.
 - The farm's outer sides are held to the same 5 mm as its borders.
 - The key uses a pair only when no field can be painted by elimination.
 - In the key, the given fields have no number, and a step that needs a pair has a square one.
-- Both pages have the farm's name, which comes from the options. Two farms may get the same name.
-- The sheet's file has its options in a `<desc>`, which isn't printed.
+- Both pages have the farm's name, which comes from the options.
+- Each sheet has its options in a `<desc>`, which isn't printed. No sheet prints its level.
+- The pair tip has a small, true picture that works in black and white.
+
+### Writing them
+These apply to a set's two documents too.
 - The options go to standard error before either page is written, so they're there even if one fails.
 - Existing files are replaced. The sheet is written first, and stays if the key can't be. The key is
   refused if it would go where the sheet went, whether that's `--out` or standard output.
 - It exits with 2 for a wrong option, and with 1 if it can't write a page or finds no puzzle. If
   the sheet's pipe has been closed, it ends quietly with 141, and writes no key.
+
+### A set for a class
+- Tabs and other white space around a part of a line are ignored, as spaces are. Spaces inside a name
+  are kept. A line with more than three parts is wrong, even if the last is empty.
+- A name always fits on its sheet and its key. One that might be too wide is fitted to a set width.
+- A set's keys have no type under 6.5 points. Their maps are smaller than the sheets'.
+- A child's puzzle depends on the set's seed, the child's level, size and place in the list, and the
+  puzzles before it. It doesn't depend on any child's name.
+- A wrong or empty list, or one that isn't UTF-8, exits with 2. So does a document that would go to the
+  list itself, even by standard output. A list that can't be read exits with 1. Neither these nor a
+  puzzle that can't be found change any file.
