@@ -29,6 +29,16 @@ pub fn copies_as_black(name: Str) -> Bool {
   299 * Int(color.red()) + 587 * Int(color.green()) + 114 * Int(color.blue()) < 128_000
 }
 
+fn groups(root: Element, id: Str) -> List<Element> {
+  expect root.all("g").all(group => group.get("id")[..] is "farm" | "pair")
+  root.all("g").filter(group => group.get("id") == id)
+}
+
+fn farm_group(root: Element) -> Element {
+  [group] = groups(root, "farm") else panic("a page should have one farm")
+  group
+}
+
 // Where a group's own (0, 0) is on the page. It may be moved, but not scaled or turned.
 fn origin(group: Element) -> (F64, F64) {
   transform = group.get("transform")
@@ -49,15 +59,19 @@ fn patch(polygon: Element, left: F64, top: F64) -> Patch {
     (left + number(x), top + number(y))
   })
 
-  fill = polygon.get("fill")
+  Patch { corners, paint: paint_of(polygon) }
+}
+
+fn paint_of(shape: Element) -> Paint? {
+  fill = shape.get("fill")
   paint = Paint.all.filter(paint => fill == "url(#{paint.name})").first()
   expect paint is not none or fill == "white"
-  Patch { corners, paint }
+  paint
 }
 
 // The farm's fields.
 pub fn patches(source: Str) -> List<Patch> {
-  group = page(source).only("g")
+  group = farm_group(page(source))
   (left, top) = origin(group)
   group.all("polygon").map(polygon => patch(polygon, left, top))
 }
@@ -65,6 +79,36 @@ pub fn patches(source: Str) -> List<Patch> {
 // The boxes beside the farm, which are the legend's and the pictures of the rules.
 pub fn boxes(source: Str) -> List<Patch> {
   page(source).all("polygon").map(polygon => patch(polygon, 0.0, 0.0))
+}
+
+// A field of the pair's picture, and what's in it from left to right, such as "red or blue".
+pub data Noted { patch: Patch, note: Text }
+
+// Returns the fields of the pair's picture, or an empty list if the page has no such picture.
+pub fn pair_picture(source: Str) -> List<Noted> {
+  groups(page(source), "pair").flat_map(group => {
+    (left, top) = origin(group)
+    fields = group.all("polygon")
+
+    // The marks come after the fields, and each is inside one, clear of its borders and the others.
+    marks = group.children[fields.size..].map(mark_area).sorted_by(mark => mark.left)
+    expect marks.all(mark => marks.count(other => mark.overlaps(other)) == 1)
+    insides = fields.map(field => box_area(patch(field, 0.0, 0.0)))
+    expect marks.all(mark => insides.count(inside => inside.holds(mark)) == 1)
+
+    List.filled_by(fields.size, at => Noted {
+      patch: patch(fields[at], left, top),
+      note: marks.filter(mark => insides[at].holds(mark)).map(mark => mark.name).join(" "),
+    })
+  })
+}
+
+// A mark is a word, or a dab of paint that's large enough to show its hatching.
+fn mark_area(mark: Element) -> Area {
+  if mark.name == "text" { return text_area(mark) }
+  expect mark.name == "circle" and mark.number("r") >= 25.0
+  paint = paint_of(mark) else panic("a dab has no paint")
+  Area { ..plate_area(mark), name: paint.name }
 }
 
 // The words that stand just to the right of a box, from the top down.
@@ -105,10 +149,10 @@ pub fn hatching(source: Str, paint: Paint) -> Hatching {
   }
 }
 
-// All the text that's printed on the page, ending with any that's on the farm.
+// All the text that's printed outside the pair's picture, ending with any that's on the farm.
 pub fn texts(source: Str) -> List<Text> {
   root = page(source)
-  (root.all("text") + root.only("g").all("text")).map(line => line.text)
+  (root.all("text") + farm_group(root).all("text")).map(line => line.text)
 }
 
 // How far two outlines run along each other, in millimeters.
@@ -152,6 +196,17 @@ fn Area.overlaps(self, other: Area) -> Bool {
   @left < other.right and other.left < @right and @top < other.bottom and other.top < @bottom
 }
 
+// It leaves room for a border.
+fn Area.holds(self, other: Area) -> Bool {
+  min(other.left - @left, @right - other.right) > 5.0
+    and min(other.top - @top, @bottom - other.bottom) > 5.0
+}
+
+fn box_area(box: Patch) -> Area {
+  [from, _, to, _] = box.corners else panic("a box has four corners")
+  Area { name: "a box", left: from.0, top: from.1, right: to.0, bottom: to.1 }
+}
+
 // Fails the test if the text is too small to read. Its width is a guess from its length, which is a
 // little more than prose takes in the pages' fonts.
 fn text_area(line: Element) -> Area {
@@ -171,13 +226,11 @@ fn text_area(line: Element) -> Area {
 // 180 by 170 mm that any farm is proved to fit in.
 pub fn layout_faults(source: Str) -> List<Text> {
   root = page(source)
-  (left, top) = origin(root.only("g"))
+  (left, top) = origin(farm_group(root))
   var areas = root.all("text").map(text_area), faults = List<Text>()
   areas.push(Area { name: "the farm", left, top, right: left + 1800.0, bottom: top + 1700.0 })
-  for box in boxes(source) {
-    [from, _, to, _] = box.corners else panic("a box has four corners")
-    areas.push(Area { name: "a box", left: from.0, top: from.1, right: to.0, bottom: to.1 })
-  }
+  areas += boxes(source).map(box_area)
+  areas += pair_picture(source).map(field => box_area(field.patch))
 
   for line in root.all("text") {
     ink = line.attributes.get("fill") else root.get("fill")
@@ -203,7 +256,7 @@ pub data Label { number: Int, field: Size, is_square: Bool }
 // Returns the labels in the order of their numbers.
 pub fn labels(source: Str) -> List<Label> {
   fields = patches(source)
-  group = page(source).only("g")
+  group = farm_group(page(source))
   (left, top) = origin(group)
 
   // They come after the fields, which would otherwise cover them.

@@ -1,6 +1,7 @@
 // The child's page. It has no numbers on it.
 import markup
 import ./drawing { box, words }
+import ./paints { Paint }
 import ./puzzle { Puzzle }
 
 // `options` aren't shown. They're kept in the file so that a lost key can be made again.
@@ -34,21 +35,50 @@ fn rules() -> Html {
   ])
 }
 
+const elimination = "Look for a white field whose neighbors already have three different paints."
+
 fn elimination_tip() -> Html {
-  tip([
-    "Look for a white field whose neighbors already have three different paints.",
-    "Only one paint is left for it!",
+  Html.join([
+    words(70, 2345, 38, elimination),
+    words(70, 2400, 38, "Only one paint is left for it!"),
   ])
 }
 
 fn pair_tip() -> Html {
-  tip([
-    "Look for a white field whose neighbors already have three different paints.",
-    "Stuck? Find two white neighbors that can only have the same two paints.",
-    "They use up both, so a field that borders the two of them can't have either.",
+  Html.join([
+    words(70, 2310, 38, elimination),
+    pair_picture(),
+    words(625, 2372, 38, "Stuck? Find two white neighbors that can only have"),
+    words(625, 2422, 38, "the same two paints. They use up both, so a field"),
+    words(625, 2472, 38, "that borders the two of them can't have either."),
   ])
 }
 
-fn tip(lines: [Str]) -> Html {
-  Html.join(List.filled_by(lines.size, at => words(70, 2345 + 55 * at, 38, lines[at])))
+// Two white neighbors each border green and yellow, which leaves them red and blue. The white field
+// below borders them both. Stripes and waves are the hatchings that show best in a small space.
+fn pair_picture() -> Html {
+  parts = [
+    box(0, 0, 64, 76, :green),
+    box(64, 0, 200, 76, none),
+    box(264, 0, 200, 76, none),
+    box(464, 0, 64, 76, :green),
+    box(0, 76, 124, 76, :yellow),
+    box(124, 76, 280, 76, none),
+    box(404, 76, 124, 76, :yellow),
+    red_or_blue(164, 38),
+    red_or_blue(364, 38),
+    words(142, 124, 30, "not"),
+    red_or_blue(302, 114),
+  ]
+  "<g id='pair' transform='translate(70 2334)'>\n{Html.join(parts)}</g>\n"
+}
+
+// `x` and `y` are its middle.
+fn red_or_blue(x: Int, y: Int) -> Html {
+  Html.join([dab(x - 54, y, :red), words(x - 16, y + 10, 30, "or"), dab(x + 54, y, :blue)])
+}
+
+// It's round, so that nobody takes it for a field.
+fn dab(x: Int, y: Int, paint: Paint) -> Html {
+  "<circle cx='{x}' cy='{y}' r='28' fill='url(#{paint.name})' stroke='#26301f' stroke-width='2'/>\n"
 }

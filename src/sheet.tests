@@ -65,14 +65,44 @@ test "it says what to do, and its tips are the steps that the key is proved to t
     reader.texts(draw("Test Farm", "", maker.make(Recipe { seed: 1, field_count: 20, level })))
   expect lines[1] == "Paint every white field. There is just one way, and you never need to guess."
 
-  elimination = "Look for a white field whose neighbors already have three different paints."
+  first_tip = "Look for a white field whose neighbors already have three different paints."
   if level == :easy {
-    expect lines.last_items(2) == [elimination, "Only one paint is left for it!"]
+    expect lines.last_items(2) == [first_tip, "Only one paint is left for it!"]
   } else {
-    expect lines.last_items(3) == [
-      elimination,
-      "Stuck? Find two white neighbors that can only have the same two paints.",
-      "They use up both, so a field that borders the two of them can't have either.",
-    ]
+    expect lines.last_items(4).join(" ")
+      == [
+        first_tip,
+        "Stuck? Find two white neighbors that can only have the same two paints.",
+        "They use up both, so a field that borders the two of them can't have either.",
+      ].join(" ")
+  }
+}
+
+test "the pair tip has a picture, which is true" {
+  level = each(Level.all)
+  page = draw("Test Farm", "", maker.make(Recipe { seed: 1, field_count: 20, level }))
+  picture = reader.pair_picture(page)
+  expect picture.is_empty() == (level == :easy)
+  if level == :easy { return }
+
+  neighbors = reader.neighbors(picture.map(field => field.patch))
+  painted = picture.map(field => field.patch.paint)
+  blanks = List.filled_by(painted.size, at => at).filter(at => painted[at] is none)
+  [a, b, third] = blanks else panic("it should have three white fields")
+  expect picture.filter(field => field.note != "").size == 3
+  expect neighbors.of[a].has(b) and neighbors.of[third].has(a) and neighbors.of[third].has(b)
+
+  for field in [a, b] {
+    expect neighbors.free_paints(painted, field) == [:red, :blue]
+    expect picture[field].note == "red or blue"
+  }
+
+  // Elimination would allow the third field either paint, but no right answer does.
+  expect picture[third].note == "not red or blue"
+  expect neighbors.free_paints(painted, third) == [:red, :green, :blue]
+  for paint in Paint.all {
+    var tried = copy painted
+    tried[third] = paint
+    expect maps.answers(neighbors, tried).is_empty() == (paint != :green)
   }
 }

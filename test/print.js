@@ -17,11 +17,11 @@ function photocopy(image) {
   };
 }
 
-// Returns the width and height of the largest black mark in a 5 mm square, which fits in any field.
-function largestMark(isBlack, center) {
+// Returns the width and height of the largest black mark in a square around the center.
+function largestMark(isBlack, center, reach) {
   const unseen = new Set();
-  for (let x = -25; x < 25; x++) {
-    for (let y = -25; y < 25; y++) {
+  for (let x = -reach; x < reach; x++) {
+    for (let y = -reach; y < reach; y++) {
       if (isBlack(center.x + x, center.y + y)) unseen.add(`${x},${y}`);
     }
   }
@@ -41,22 +41,29 @@ function largestMark(isBlack, center) {
   return [0, 1].map(axis => new Set(largest.map(pixel => pixel[axis])).size);
 }
 
-function hatchingAt(isBlack, center) {
-  const [width, height] = largestMark(isBlack, center);
+// It looks at a 5 mm square, which fits in any field.
+function hatchingAt(isBlack, center, reach = 25) {
+  const [width, height] = largestMark(isBlack, center, reach);
   const both = (low, high) => [width, height].every(size => low <= size && size <= high);
   if (both(0, 0)) return "blank";
   if (both(4, 10)) return "dots";
   if (both(14, 24)) return "crosses";
-  if (both(28, 50)) return "stripes";
-  if (width === 50 && 8 <= height && height <= 24) return "waves";
+  if (both(reach + 3, 2 * reach)) return "stripes";
+  if (width === 2 * reach && 8 <= height && height <= 24) return "waves";
   return `marks of ${width} by ${height}`;
 }
 
+function hatchingOf(shape) {
+  return hatchings[shape.getAttribute("fill").match(/#(\w+)/)?.[1]] ?? "blank";
+}
+
+function onPaper(point, shape) {
+  const { x, y } = point.matrixTransform(shape.getCTM());
+  return { x: x * perCssPixel, y: y * perCssPixel };
+}
+
 function sidesOf(polygon) {
-  const corners = Array.from(polygon.points, point => {
-    const { x, y } = point.matrixTransform(polygon.getCTM());
-    return { x: x * perCssPixel, y: y * perCssPixel };
-  });
+  const corners = Array.from(polygon.points, point => onPaper(point, polygon));
   return corners.map((from, at) => [from, corners[(at + 1) % corners.length]]);
 }
 
@@ -75,9 +82,18 @@ function* faultsOfFields(svg, isBlack, isKey) {
     }
 
     if (isKey && polygon.closest("#farm")) continue;  // A number may stand in its middle.
-    const paint = polygon.getAttribute("fill").match(/#(\w+)/)?.[1];
-    const [meant, seen] = [hatchings[paint] ?? "blank", hatchingAt(isBlack, centerOfGravity(sides))];
+    const [meant, seen] = [hatchingOf(polygon), hatchingAt(isBlack, centerOfGravity(sides))];
+    if (meant === "blank" && polygon.closest("#pair")) continue;  // It has dabs of paint in it.
     if (seen !== meant) yield `shape ${at} should show ${meant}, and shows ${seen}`;
+  }
+}
+
+// A dab of paint in the pair's picture only has room for a 3.6 mm square.
+function* faultsOfDabs(svg, isBlack) {
+  for (const dab of svg.querySelectorAll("#pair circle")) {
+    const center = onPaper(new DOMPoint(dab.cx.baseVal.value, dab.cy.baseVal.value), dab);
+    const [meant, seen] = [hatchingOf(dab), hatchingAt(isBlack, center, 18)];
+    if (seen !== meant) yield `a dab should show ${meant}, and shows ${seen}`;
   }
 }
 
@@ -98,7 +114,12 @@ window.onload = () => {
   const pages = Array.from(document.querySelectorAll("div"));
   const faults = pages.flatMap(({ title, children: [svg, image] }) => {
     const isKey = title.startsWith("key");
-    const found = [...faultsOfLayout(svg), ...faultsOfFields(svg, photocopy(image), isKey)];
+    const isBlack = photocopy(image);
+    const found = [
+      ...faultsOfLayout(svg),
+      ...faultsOfFields(svg, isBlack, isKey),
+      ...faultsOfDabs(svg, isBlack),
+    ];
     return found.map(fault => `${title}: ${fault}`);
   });
 
