@@ -1,0 +1,77 @@
+// Reads a teacher's list of children, which has a line such as "Ada, easy, 18" for each.
+import unicode
+import ./maker { FieldCount }
+import ./puzzle { Level }
+
+const most_children = 40
+const longest_name = 40
+
+pub data Child { name: Text, level: Level, field_count: FieldCount }
+
+pub table Mistake   | message: LogLine {
+  too_many_children | "a class can have at most 40 children"
+  too_many_parts    | "expected at most a name, a level and a number of fields"
+  no_name           | "the name is missing"
+  long_name         | "the name has more than 40 characters"
+  control_character | "the name has a control character"
+  unknown_level     | "the level must be easy, medium or hard"
+  wrong_size        | "the number of fields must be from 15 to 80"
+}
+
+pub type WrongList = not_utf8 | no_children | wrong_line(number: Int, Mistake)
+
+WrongList is Shown {
+  fn text(self) -> LogLine {
+    match self {
+      :not_utf8 => "it isn't UTF-8 text"
+      :no_children => "it has no children"
+      :wrong_line(number, mistake) => "line {number}: {mistake.message}"
+    }
+  }
+}
+
+// `level` and `field_count` are for the children whose lines leave them out.
+pub fn parse(list: [u8], level: Level, field_count: FieldCount) -> List<Child> {
+  claim if succeeds { 1 <= result.size <= 40 }
+
+  text = list.utf8() else fail WrongList.not_utf8
+  var children = List<Child>()
+
+  // `lines` drops a byte order mark.
+  for at, line in text.lines() {
+    if unicode.trim(line).is_empty() { continue }
+    if children.size == most_children { fail WrongList.wrong_line(at + 1, :too_many_children) }
+    child = parse_child(line, level, field_count) catch mistake {
+      fail WrongList.wrong_line(at + 1, mistake)
+    }
+
+    children.push(child)
+  }
+
+  if children.is_empty() { fail WrongList.no_children }
+  children
+}
+
+fn parse_child(line: Str, level: Level, field_count: FieldCount) -> Child {
+  parts = line.split(',').map(part => Text(unicode.trim(part)))
+  if parts.size > 3 { fail Mistake.too_many_parts }
+
+  var child = Child { name: parts[0], level, field_count }
+  if child.name.is_empty() { fail Mistake.no_name }
+  if child.name.char_list().any(c => unicode.category(c) == :control) {
+    fail Mistake.control_character
+  }
+
+  if unicode.grapheme_count(child.name) > longest_name { fail Mistake.long_name }
+
+  if parts.get(1) is some(word) and not word.is_empty() {
+    child.level = Level.from_name(word.lower_ascii()) else fail Mistake.unknown_level
+  }
+
+  if parts.get(2) is some(digits) and not digits.is_empty() {
+    number = digits.to_int() else fail Mistake.wrong_size
+    child.field_count = FieldCount.of(number) else fail Mistake.wrong_size
+  }
+
+  child
+}
