@@ -1,8 +1,9 @@
 // The parts that the sheet and the key have in common. Lengths are in tenths of a millimeter.
 import markup
 import ./farm { Farm }
+import ./name_tag
 import ./paints { Paint }
-import ./shapes { Polygon }
+import ./shapes { Polygon, mm }
 
 // Each paint has a hatching that survives a photocopier, and that a child can draw with a pencil.
 // The strokes are thin, so that nobody takes one for a border.
@@ -31,22 +32,68 @@ fn pattern(paint: Paint) -> Html {
     """
 }
 
-// A page of 190 by 250 mm, which prints at full size on both A4 and Letter paper.
-pub fn page(title: Str, subtitle: Str, body: [Html]) -> Text {
+// A picture that's 190 mm wide, and brings its own hatchings.
+pub fn picture(title: Str, height_in_mm: Int, body: [Html]) -> Html {
   patterns = Paint.all.map(pattern)
-  svg: Html = """
-    <svg xmlns="http://www.w3.org/2000/svg" width="190mm" height="250mm" viewBox="0 0 1900 2500" font-family="Verdana, 'DejaVu Sans', sans-serif" fill="#26301f">
+  height = height_in_mm * mm
+  """
+    <svg xmlns="http://www.w3.org/2000/svg" width="190mm" height="{height_in_mm}mm" viewBox="0 0 1900 {height}" font-family="Verdana, 'DejaVu Sans', sans-serif" fill="#26301f">
     <title>{title}</title>
     <defs>
     {patterns}</defs>
-    <rect width="1900" height="2500" fill="white"/>
-    <text x="950" y="105" font-size="84" font-weight="bold" text-anchor="middle">{title}</text>
-    <text x="950" y="180" font-size="40" text-anchor="middle">{subtitle}</text>
+    <rect width="1900" height="{height}" fill="white"/>
     {Html.join(body)}</svg>
 
     """
-  svg.xml()
 }
+
+pub const page_height_in_mm = 250  // This prints at full size on both A4 and Letter paper.
+
+// A page that's a file of its own.
+pub fn page(title: Str, subtitle: Str, body: [Html]) -> Text {
+  picture(title, page_height_in_mm, [heading(title, 105, subtitle, 180), Html.join(body)]).xml()
+}
+
+// The same page for a document, with its heading lowered to make room for a child's name.
+pub fn page_for(child: Str, title: Str, subtitle: Str, body: [Html]) -> Html {
+  top = [heading(title, 140, subtitle, 200), name_tag.draw(child)]
+  picture(title, page_height_in_mm, [Html.join(top), Html.join(body)])
+}
+
+fn heading(title: Str, title_y: Int, subtitle: Str, subtitle_y: Int) -> Html {
+  """
+    <text x="950" y="{title_y}" font-size="84" font-weight="bold" text-anchor="middle">{title}</text>
+    <text x="950" y="{subtitle_y}" font-size="40" text-anchor="middle">{subtitle}</text>
+
+    """
+}
+
+// An HTML file that prints each of `pages` on a piece of paper. Its margins leave a little more
+// than 190 by 250 mm of both A4 and Letter, so that no page is shrunk or runs over.
+pub fn document(title: Str, pages: [Html]) -> Text {
+  sections = pages.map(section)
+  html: Html = """
+    <!doctype html>
+    <html lang="en">
+    <head>
+    <meta charset="utf-8">
+    <title>{title}</title>
+    <style>
+    @page \{ margin: 12mm 8mm }
+    body \{ margin: 0 }
+    svg \{ display: block; margin: 0 auto }
+    section + section \{ break-before: page }
+    </style>
+    </head>
+    <body>
+    {sections}</body>
+    </html>
+
+    """
+  html.into_text()
+}
+
+fn section(pictures: Html) -> Html { "<section>\n{pictures}</section>\n" }
 
 // A line of text, which starts at `x` and stands on `y`.
 pub fn words(x: Int, y: Int, size: Int, text: Str) -> Html {

@@ -214,7 +214,12 @@ fn text_area(line: Element) -> Area {
   expect size >= 30.0 and line.children.is_empty()
 
   letter = if line.attributes.has("font-weight") { 0.7 } else { 0.56 }
-  width = F64(line.text.size) * letter * size
+  var width = F64(line.text.char_count()) * letter * size
+  if line.attributes.has("textLength") {
+    expect line.get("lengthAdjust") == "spacingAndGlyphs"
+    width = line.number("textLength")
+  }
+
   anchor = line.attributes.get("text-anchor") else "start"
   expect anchor is "start" | "middle"
   left = line.number("x") - if anchor == "middle" { width / 2.0 } else { 0.0 }

@@ -2,6 +2,8 @@ import ./maker { Recipe }
 import ./maps
 import ./puzzle { Level }
 import ./reader
+import ./roster
+import ./svg
 
 test "what's drawn has clear borders, few clues and one answer" {
   made = maker.make(Recipe {
@@ -105,4 +107,36 @@ test "the pair tip has a picture, which is true" {
     tried[third] = paint
     expect maps.answers(neighbors, tried).is_empty() == (paint != :green)
   }
+}
+
+test "a set has a page for each child, which is the usual sheet and the child's name" {
+  set = class_set.make(7, roster.parse("Ada, easy, 15\nBen\nChloe, hard, 80\nAda", :medium, 30))
+  pages = svg.pages(draw_set(set))
+  expect pages.size == 4
+  for at, entry in set.entries {
+    [page] = pages[at] else panic("a page should have one sheet")
+    usual = draw(entry.farm_name, entry.recipe.options(), entry.made)
+    expect page.cut_text("<desc>").1 == usual.trim().cut_text("<desc>").1
+    expect Paint.all.all(paint => reader.hatching(page, paint) == reader.hatching(usual, paint))
+
+    var lines = reader.texts(page)
+    expect lines.remove(2) == entry.child.name and lines == reader.texts(usual)
+    expect not Level.all.any(level => lines.any(line => line.lower_ascii().contains(level.name)))
+    expect reader.layout_faults(page) == []
+  }
+}
+
+test "any name is written as it's given, and fits" {
+  name: Text = each(
+    "Zoë <Zo> O'Neil & Co",
+    "</text><script>\"&amp;",
+    "Mary  Ann",
+    "W".repeat(40),
+    "Ǆ".repeat(40),
+    "李".repeat(40),
+    "\u{fdfd}".repeat(40),
+  )
+  page = svg.pages(draw_set(class_set.make(1, roster.parse(name, :easy, 15))))[0][0]
+  expect reader.texts(page)[2] == name
+  expect reader.layout_faults(page) == []
 }

@@ -16,11 +16,11 @@ table known_attributes(name: Str) -> Str? {
   "polygon" => "points fill stroke stroke-width stroke-linejoin"
   "rect"    => "x y width height fill"
   "circle"  => "cx cy r fill stroke stroke-width"
-  "text"    => "x y font-size font-weight text-anchor fill"
+  "text"    => "x y font-size font-weight text-anchor fill xml:space textLength lengthAdjust"
   else      => none
 }
 
-const name_letters = ascii_set_where(c => c is 'a'..='z' | 'A'..='Z' | '-')
+const name_letters = ascii_set_where(c => c is 'a'..='z' | 'A'..='Z' | '-' | ':')
 
 pub fn parse(source: Str) -> Element {
   var scanner = scan.new(source)
@@ -47,9 +47,40 @@ fn parse_element(edit scanner: Scanner) -> Element {
 
   if scanner.eat("/>") { return element }
   expect scanner.eat(">")
-  element.text = scanner.eat_until('<').trim().replace("&#39;", "'")
+  element.text = unescaped(scanner.eat_until('<').trim())
   while not scanner.eat_token("</{name}>") { element.children.push(parse_element(edit scanner)) }
   element
+}
+
+fn unescaped(text: Str) -> Text {
+  text
+    .replace("&#39;", "'")
+    .replace("&quot;", "\"")
+    .replace("&lt;", "<")
+    .replace("&gt;", ">")
+    .replace("&amp;", "&")
+}
+
+// Returns the source of each picture on each page of a document, whose body has nothing else.
+pub fn pages(document: Str) -> List<List<Text>> {
+  var scanner = scan.new(document), found = List<List<Text>>()
+  expect scanner.eat("<!doctype html>")
+  expect scanner.eat_until_text("<body>").contains("<meta charset=\"utf-8\">")
+  expect scanner.eat("<body>")
+  while scanner.eat_token("<section>") {
+    var pictures = List<Text>()
+    while not scanner.eat_token("</section>") {
+      start = scanner.offset()
+      expect parse_element(edit scanner).name == "svg"
+      pictures.push(scanner.text_since(start))
+    }
+
+    found.push(pictures)
+  }
+
+  expect scanner.eat_token("</body>") and scanner.eat_token("</html>")
+  expect scanner.skip_to_token() is none
+  found
 }
 
 pub fn number(text: Str) -> F64 { text.to_float() else panic("{text} isn't a number") }
