@@ -32,17 +32,16 @@ pub fn make(seed: u64, children: [Child]) -> ClassSet {
   claim if succeeds { serves(result, children) }
 
   var entries = List<Entry>()
-  for at, child in children {
-    // A child looks only at those before it, so more can be added at the end.
-    entries.push(make_entry(child, random.stream(seed, at), entries))
-  }
-
+  for child in children { entries.push(make_entry(seed, child, entries)) }
   ClassSet { entries }
 }
 
+// Makes the next child's entry. It looks only at those before, so more can be added at the end.
+//
 // A farm whose name is taken is dropped and not renamed, since its options have to make it again.
 // At most 39 of the 640 names are taken, so this seldom needs a second try.
-fn make_entry(child: Child, take rng: random.Rng, earlier: [Entry]) -> Entry {
+fn make_entry(set_seed: u64, child: Child, earlier: [Entry]) -> Entry {
+  var rng = random.stream(set_seed, earlier.size)
   loop {
     seed = u64(rng.below(seed_count))
     recipe = Recipe { seed, field_count: child.field_count, level: child.level }

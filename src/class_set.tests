@@ -27,10 +27,9 @@ test "forty children get forty names and forty maps" {
 
 test "a name or a map that's taken is passed over" {
   child = sams(1)[0]
-  first = make_entry(child, random.new(1), [])
-  other = make_entry(child, random.new(2), [])
-  taken = each(Entry { ..first, farm_name: "Another Farm" }, Entry { ..first, made: other.made })
-  second = make_entry(child, random.new(1), [taken])
+  [other, first] = make(1, sams(2)).entries else panic("there are two children")
+  taken = each(Entry { ..other, farm_name: first.farm_name }, Entry { ..other, made: first.made })
+  second = make_entry(1, child, [taken])
   expect second.farm_name != first.farm_name and second.made.farm != first.made.farm
 }
 
