@@ -82,6 +82,7 @@ pub fn document(title: Str, pages: [Html]) -> Text {
     @page \{ margin: 12mm 8mm }
     body \{ margin: 0 }
     svg \{ display: block; margin: 0 auto }
+    svg + svg \{ border-top: 0.2mm dashed #26301f }
     section + section \{ break-before: page }
     </style>
     </head>
@@ -112,10 +113,18 @@ pub fn box(left: Int, top: Int, width: Int, height: Int, paint: Paint?) -> Html 
 
 // `labels` go on top of the fields, in the farm's own coordinates.
 pub fn map(land: Farm, painted: [Paint?], labels: [Html]) -> Html {
+  "<g id='farm' transform='translate(50 220)'>\n{fields(land, painted)}{Html.join(labels)}</g>\n"
+}
+
+// The same on half a page. Any smaller, and a key's numbers would be under 6.5 points.
+pub fn small_map(land: Farm, painted: [Paint?], labels: [Html]) -> Html {
+  "<g id='farm' transform='translate(30 130) scale(0.65)'>\n{fields(land, painted)}{Html.join(labels)}</g>\n"
+}
+
+fn fields(land: Farm, painted: [Paint?]) -> List<Html> {
   require painted.size == land.fields.size
 
-  fields = List.filled_by(painted.size, at => field(land.fields[at], painted[at]))
-  "<g id='farm' transform='translate(50 220)'>\n{fields}{Html.join(labels)}</g>\n"
+  List.filled_by(painted.size, at => field(land.fields[at], painted[at]))
 }
 
 // The four paints in a row, under the farm.
@@ -126,6 +135,19 @@ pub fn legend() -> Html {
     parts.push(box(left, 1960, 128, 96, paint))
     parts.push(words(left + 155, 2000, 40, paint.name))
     parts.push(words(left + 155, 2046, 34, look_of(paint).hatching))
+  }
+
+  Html.join(parts)
+}
+
+// The four paints in two rows, beside a small map.
+pub fn small_legend() -> Html {
+  var parts = List<Html>()
+  for at, paint in Paint.all {
+    (left, top) = (1240 + 320 * (at % 2), 150 + 84 * (at / 2))
+    parts.push(box(left, top, 64, 64, paint))
+    parts.push(words(left + 84, top + 26, 28, paint.name))
+    parts.push(words(left + 84, top + 58, 25, look_of(paint).hatching))
   }
 
   Html.join(parts)

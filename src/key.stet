@@ -1,23 +1,65 @@
 // The teacher's page: the answer, with the blank fields numbered in an order that solves them.
 import markup
+import unicode/wrapping
+import ./class_set { ClassSet, Entry }
 import ./drawing { words }
 import ./farm { label_room }
+import ./name_tag
 import ./puzzle { Puzzle }
 import ./shapes { Point }
 import ./solver { Step }
 
 // `options` are those that make the puzzle again.
 pub fn draw(name: Str, options: Str, made: Puzzle) -> Text {
+  lines = explanation(made.solution.steps)
+  drawing.page("Key to {name}", options, [
+    drawing.map(made.farm, made.solution.answer, labels(made)),
+    drawing.legend(),
+    Html.join(List.filled_by(lines.size, at => words(70, 2130 + 49 * at, 33, lines[at]))),
+  ])
+}
+
+// A document with the keys two to a page.
+pub fn draw_set(set: ClassSet) -> Text {
+  pages = set.entries.map(half_page).chunks(2).map(two => Html.join(two))
+  drawing.document("Keys to Four Paints for the Fields", pages)
+}
+
+fn half_page(entry: Entry) -> Html {
+  title = "Key to {entry.farm_name}"
+  heading: Html = "<text x='70' y='106' font-size='40' font-weight='bold'>{title}</text>\n"
+  drawing.picture(title, drawing.page_height_in_mm / 2, [
+    heading,
+    words(950, 106, 28, entry.recipe.options()),
+    name_tag.draw(entry.child.name),
+    drawing.small_map(entry.made.farm, entry.made.solution.answer, labels(entry.made)),
+    drawing.small_legend(),
+    column(explanation(entry.made.solution.steps)),
+  ])
+}
+
+const column_letters = 44.0
+
+// Sets the paragraphs beside a small map, under its legend.
+fn column(paragraphs: [Text]) -> Html {
+  var rows = List<Html>(), y = 360
+  for paragraph in paragraphs {
+    for row in wrapping.at_spaces(paragraph, column_letters, word => F64(word.size)) {
+      rows.push(words(1240, y, 26, row))
+      y += 33
+    }
+
+    y += 14
+  }
+
+  Html.join(rows)
+}
+
+fn labels(made: Puzzle) -> List<Html> {
   steps = made.solution.steps
-  labels = List.filled_by(steps.size, at => {
+  List.filled_by(steps.size, at => {
     label(made.farm.fields[steps[at].field].center(), at + 1, is_square: steps[at].pair is not none)
   })
-
-  drawing.page("Key to {name}", options, [
-    drawing.map(made.farm, made.solution.answer, labels),
-    drawing.legend(),
-    explanation(steps),
-  ])
 }
 
 // Both shapes fit in the room that each field keeps for them.
@@ -38,7 +80,7 @@ fn label(center: Point, number: Int, is_square: Bool) -> Html {
     """
 }
 
-fn explanation(steps: [Step]) -> Html {
+fn explanation(steps: [Step]) -> List<Text> {
   var lines: List<Text> = [
     "Go in order. When you reach a round number, its neighbors already have the other three paints.",
   ]
@@ -48,7 +90,7 @@ fn explanation(steps: [Step]) -> Html {
     lines += pair_lines
   }
 
-  Html.join(List.filled_by(lines.size, at => words(70, 2130 + 49 * at, 33, lines[at])))
+  lines
 }
 
 fn explain_pair(steps: [Step], step: Step) -> Text? {

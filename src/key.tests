@@ -2,7 +2,9 @@ import ./maker { Recipe }
 import ./paints { Neighbors, Paint }
 import ./puzzle { Level }
 import ./reader
+import ./roster
 import ./sheet
+import ./svg as documents
 
 fn choices(neighbors: Neighbors, painted: [Paint?], field: Size) -> List<Text> {
   around = neighbors.of[field].filter_map(other => painted[other])
@@ -46,7 +48,7 @@ test "a child with the sheet can follow the key's numbers and words to its answe
 
   expect not painted.has(none)
   expect painted == reader.patches(svg).map(field => field.paint)
-  expect svg.contains(drawing.legend().xml())
+  expect svg.contains(drawing.legend().xml()) and not reader.is_half_page(svg)
   expect reader.layout_faults(svg) == []
   expect not labels[0].is_square
   squares = labels.count(label => label.is_square)
@@ -83,4 +85,51 @@ test "it says what a round number means, and a square one if there is one" {
   )
   expect lines.has("A square number needs a pair of its neighbors, which also border each other:")
     == (level != :easy)
+}
+
+// The small key has the map, the numbers and the words of the full one, which is tested above.
+fn check_half_page(half: Str, entry: Entry) {
+  full = draw(entry.farm_name, entry.recipe.options(), entry.made)
+  expect reader.is_half_page(half) and reader.layout_faults(half) == []
+  expect reader.labels(half) == reader.labels(full)
+
+  (small, large) = (reader.patches(half), reader.patches(full))
+  expect small.map(field => field.paint) == large.map(field => field.paint)
+  expect small.map(field => field.corners) == large.map(field => {
+    field.corners.map(((x, y)) => (30.0 + 0.65 * (x - 50.0), 130.0 + 0.65 * (y - 220.0)))
+  })
+
+  var lines = reader.texts(half)
+  expect lines.remove(2) == entry.child.name
+  expect lines.join(" ") == reader.texts(full).join(" ")
+  expect reader.boxes(half).map(swatch => swatch.paint) == [:red, :yellow, :green, :blue]
+}
+
+test "a set's keys go two to a page, in the list's order" {
+  lines = ["Ada, easy, 15", "Ben", "Chloe, hard, 80", "Ada, hard"]
+  count = each(1..5)
+  set = class_set.make(7, roster.parse(lines[..count].join("\n"), :medium, 30))
+  pages = documents.pages(draw_set(set))
+  expect pages.map(page => page.size) == List.filled(count / 2, 2) + List.filled(count % 2, 1)
+  for at, entry in set.entries { check_half_page(pages[at / 2][at % 2], entry) }
+}
+
+test "the longest key fits on half a page, with nothing in the way of anything else" {
+  entry = Entry {
+    child: roster.Child { name: each("W", "李").repeat(40), level: :hard, field_count: 80 },
+    recipe: Recipe { seed: u64.max_value(), field_count: 80, level: :medium },
+    farm_name: "Gooseberry Meadow Farm",
+    made: with_six_pairs(),
+  }
+
+  half = half_page(entry).into_text()
+  check_half_page(half, entry)
+
+  // It would still fit if every explanation were as long as one can be.
+  paragraphs = explanation(entry.made.solution.steps)
+  longest =
+    "For 80: fields 78 and 79 can only be yellow or green, so they use up both. That leaves yellow."
+  fullest = column(paragraphs[..2] + List.filled(6, longest)).into_text()
+  expect half.contains(column(paragraphs).text())
+  expect reader.layout_faults(half.replace(column(paragraphs).text(), fullest)) == []
 }

@@ -6,19 +6,28 @@ import math { tau }
 import ./paints { Neighbors, Paint }
 import ./svg { Element, number }
 
-// Returns the page's root, which is 190 by 250 mm of white paper.
+// Returns the page's root, which is 190 by 250 mm of white paper, or half that for a set's key.
 fn page(source: Str) -> Element {
   root = svg.parse(source)
   expect root.get("xmlns") == "http://www.w3.org/2000/svg"
-  expect root.get("width") == "190mm" and root.get("height") == "250mm"
-  expect root.get("viewBox") == "0 0 1900 2500"
+  height = root.get("height").trim_suffix("mm")
+  expect root.get("width") == "190mm" and root.get("height")[..] is "250mm" | "125mm"
+  expect root.get("viewBox") == "0 0 1900 {height}0"
 
   // Nothing is drawn before the paper, where it would be covered.
   expect root.children[..3].map(child => child.name) == ["title", "defs", "rect"]
   expect root.only("rect").attributes
-    == Map.of_pairs([("width", "1900"), ("height", "2500"), ("fill", "white")])
+    == Map.of_pairs([("width", "1900"), ("height", "{height}0"), ("fill", "white")])
   expect root.children[3..].all(child => child.name is "desc" | "text" | "g" | "polygon")
   root
+}
+
+pub fn is_half_page(source: Str) -> Bool { is_half(page(source)) }
+fn is_half(root: Element) -> Bool { root.get("height") == "125mm" }
+
+// Only half a page may have type as small as 6.5 points.
+fn smallest_type(root: Element) -> F64 {
+  if is_half(root) { 6.5 * 254.0 / 72.0 } else { 30.0 }
 }
 
 // A copier turns what's darker than middle gray black, and the rest white.
@@ -39,24 +48,30 @@ fn farm_group(root: Element) -> Element {
   group
 }
 
-// Where a group's own (0, 0) is on the page. It may be moved, but not scaled or turned.
-fn origin(group: Element) -> (F64, F64) {
-  transform = group.get("transform")
-  expect transform.starts_with("translate(") and transform.ends_with(")")
-  [x, y] = transform.trim_prefix("translate(").trim_suffix(")").words().list()
-    else panic("{transform} does more than move the farm")
-  (number(x), number(y))
+// Where a group's own (0, 0) is on the page, and how much it's shrunk.
+data Place { left: F64 = 0.0, top: F64 = 0.0, scale: F64 = 1.0 }
+
+fn Place.on_page(self, x: F64, y: F64) -> (F64, F64) { (@left + @scale * x, @top + @scale * y) }
+
+// A group may be moved, but not turned, and only shrunk on half a page.
+fn place_of(root: Element, group: Element) -> Place {
+  (moved, shrunk) = group.get("transform").cut_text(" scale(")
+  expect moved.starts_with("translate(") and moved.ends_with(")")
+  expect shrunk is none or is_half(root)
+  [x, y] = moved.trim_prefix("translate(").trim_suffix(")").words().list()
+    else panic("{moved} does more than move the group")
+  Place { left: number(x), top: number(y), scale: number(shrunk?.trim_suffix(")") else "1") }
 }
 
 pub data Patch { corners: List<(F64, F64)>, paint: Paint? }
 
-fn patch(polygon: Element, left: F64, top: F64) -> Patch {
+fn patch(polygon: Element, place: Place) -> Patch {
   // A thinner border could be taken for hatching, and a thicker one would fill a narrow gap.
   expect copies_as_black(polygon.get("stroke")) and 7.0 <= polygon.number("stroke-width") <= 10.0
 
   corners = polygon.get("points").words().map(pair => {
     (x, some(y)) = pair.cut(',') else panic("{pair} isn't a point")
-    (left + number(x), top + number(y))
+    place.on_page(number(x), number(y))
   })
 
   Patch { corners, paint: paint_of(polygon) }
@@ -71,14 +86,14 @@ fn paint_of(shape: Element) -> Paint? {
 
 // The farm's fields.
 pub fn patches(source: Str) -> List<Patch> {
-  group = farm_group(page(source))
-  (left, top) = origin(group)
-  group.all("polygon").map(polygon => patch(polygon, left, top))
+  root = page(source)
+  group = farm_group(root)
+  group.all("polygon").map(polygon => patch(polygon, place_of(root, group)))
 }
 
 // The boxes beside the farm, which are the legend's and the pictures of the rules.
 pub fn boxes(source: Str) -> List<Patch> {
-  page(source).all("polygon").map(polygon => patch(polygon, 0.0, 0.0))
+  page(source).all("polygon").map(polygon => patch(polygon, Place {}))
 }
 
 // A field of the pair's picture, and what's in it from left to right, such as "red or blue".
@@ -86,18 +101,18 @@ pub data Noted { patch: Patch, note: Text }
 
 // Returns the fields of the pair's picture, or an empty list if the page has no such picture.
 pub fn pair_picture(source: Str) -> List<Noted> {
-  groups(page(source), "pair").flat_map(group => {
-    (left, top) = origin(group)
+  root = page(source)
+  groups(root, "pair").flat_map(group => {
     fields = group.all("polygon")
 
     // The marks come after the fields, and each is inside one, clear of its borders and the others.
     marks = group.children[fields.size..].map(mark_area).sorted_by(mark => mark.left)
     expect marks.all(mark => marks.count(other => mark.overlaps(other)) == 1)
-    insides = fields.map(field => box_area(patch(field, 0.0, 0.0)))
+    insides = fields.map(field => box_area(patch(field, Place {})))
     expect marks.all(mark => insides.count(inside => inside.holds(mark)) == 1)
 
     List.filled_by(fields.size, at => Noted {
-      patch: patch(fields[at], left, top),
+      patch: patch(fields[at], place_of(root, group)),
       note: marks.filter(mark => insides[at].holds(mark)).map(mark => mark.name).join(" "),
     })
   })
@@ -105,7 +120,7 @@ pub fn pair_picture(source: Str) -> List<Noted> {
 
 // A mark is a word, or a dab of paint that's large enough to show its hatching.
 fn mark_area(mark: Element) -> Area {
-  if mark.name == "text" { return text_area(mark) }
+  if mark.name == "text" { return text_area(mark, 30.0) }
   expect mark.name == "circle" and mark.number("r") >= 25.0
   paint = paint_of(mark) else panic("a dab has no paint")
   Area { ..plate_area(mark), name: paint.name }
@@ -209,9 +224,9 @@ fn box_area(box: Patch) -> Area {
 
 // Fails the test if the text is too small to read. Its width is a guess from its length, which is a
 // little more than prose takes in the pages' fonts.
-fn text_area(line: Element) -> Area {
+fn text_area(line: Element, smallest: F64) -> Area {
   size = line.number("font-size")
-  expect size >= 30.0 and line.children.is_empty()
+  expect size >= smallest and line.children.is_empty()
 
   letter = if line.attributes.has("font-weight") { 0.7 } else { 0.56 }
   var width = F64(line.text.char_count()) * letter * size
@@ -231,9 +246,11 @@ fn text_area(line: Element) -> Area {
 // 180 by 170 mm that any farm is proved to fit in.
 pub fn layout_faults(source: Str) -> List<Text> {
   root = page(source)
-  (left, top) = origin(farm_group(root))
-  var areas = root.all("text").map(text_area), faults = List<Text>()
-  areas.push(Area { name: "the farm", left, top, right: left + 1800.0, bottom: top + 1700.0 })
+  place = place_of(root, farm_group(root))
+  (right, bottom) = place.on_page(1800.0, 1700.0)
+  var areas = root.all("text").map(line => text_area(line, smallest_type(root)))
+  var faults = List<Text>()
+  areas.push(Area { name: "the farm", left: place.left, top: place.top, right, bottom })
   areas += boxes(source).map(box_area)
   areas += pair_picture(source).map(field => box_area(field.patch))
 
@@ -242,8 +259,9 @@ pub fn layout_faults(source: Str) -> List<Text> {
     if not copies_as_black(ink) { faults.push("too pale: {line.text}") }
   }
 
+  lowest = root.only("rect").number("height") - 10.0
   for at, area in areas {
-    if area.left < 10.0 or area.top < 10.0 or area.right > 1890.0 or area.bottom > 2490.0 {
+    if area.left < 10.0 or area.top < 10.0 or area.right > 1890.0 or area.bottom > lowest {
       faults.push("off the page: {area.name}")
     }
 
@@ -261,24 +279,26 @@ pub data Label { number: Int, field: Size, is_square: Bool }
 // Returns the labels in the order of their numbers.
 pub fn labels(source: Str) -> List<Label> {
   fields = patches(source)
-  group = farm_group(page(source))
-  (left, top) = origin(group)
+  root = page(source)
+  group = farm_group(root)
+  place = place_of(root, group)
 
   // They come after the fields, which would otherwise cover them.
   var found = List<Label>()
   for parts in group.children[fields.size..].chunks(2) {
     [plate, digits] = parts else panic("a plate has no number")
     expect plate.name is "rect" | "circle" and digits.name == "text"
-    (x, y) = (left + digits.number("x"), top + digits.number("y"))
+    (x, y) = place.on_page(digits.number("x"), digits.number("y"))
     expect fields.count(field => is_inside(field, x, y)) == 1
     field = fields.find_where(field => is_inside(field, x, y)) else panic("it was counted")
 
     // The number stands out from its plate, and the plate hides none of the field's borders.
     expect copies_as_black(digits.get("fill")) != copies_as_black(plate.get("fill"))
-    (under, over) = (plate_area(plate), text_area(digits))
+    (under, over) = (plate_area(plate), text_area(digits, smallest_type(root) / place.scale))
     expect under.left <= over.left and over.right <= under.right
     expect under.top <= over.top and over.bottom <= under.bottom
-    expect rim(plate).all(((u, v)) => is_inside(fields[field], left + u, top + v))
+    edge = rim(plate).map(((u, v)) => place.on_page(u, v))
+    expect edge.all(((u, v)) => is_inside(fields[field], u, v))
 
     found.push(Label {
       number: digits.text.to_int() else panic("{digits.text} isn't a number"),

@@ -115,6 +115,7 @@ test "a set has a page for each child, which is the usual sheet and the child's 
   expect pages.size == 4
   for at, entry in set.entries {
     [page] = pages[at] else panic("a page should have one sheet")
+    expect not reader.is_half_page(page)
     usual = draw(entry.farm_name, entry.recipe.options(), entry.made)
     expect page.cut_text("<desc>").1 == usual.trim().cut_text("<desc>").1
     expect Paint.all.all(paint => reader.hatching(page, paint) == reader.hatching(usual, paint))
