@@ -1,6 +1,8 @@
 // These tests run the real main on a simulated machine.
-import server/scenarios { CommandResult, read_file, run_command, write_file }
+import server/scenarios { CommandResult, read_file, read_file_bytes, run_command, write_file }
+import ./maps
 import ./reader
+import ./svg
 
 fn with_tool(scene: fn()) { scenarios.run(main, autostart: false, files: [], scene) }
 
@@ -138,5 +140,147 @@ test "files that are already there are replaced" with scenarios {
     expect run_command("--seed 1 --out sheet.svg --key key.svg").exit_code == 0
     expect read_file("sheet.svg") == run_command("--seed 1 --key new.svg").stdout
     expect read_file("key.svg") == read_file("new.svg")
+  })
+}
+
+fn saved(path: Str) -> Text { read_file(path) else panic("there's no {path}") }
+fn pictures(document: Str) -> List<Text> { svg.pages(document).flat_map(page => page) }
+fn square_count(key_page: Str) -> Int { reader.labels(key_page).count(label => label.is_square) }
+
+// Reads a set's documents and standard error, which should be for these names, levels and sizes.
+fn check_set(sheets: [Text], keys: [Text], stderr: Str, asked: [(Text, Level, Int)]) {
+  lines = stderr.lines()[1..]
+  expect sheets.size == asked.size and keys.size == asked.size and lines.size == asked.size
+  for at, (child, level, field_count) in asked {
+    (farm_name, given) = (reader.texts(sheets[at])[0], reader.patches(sheets[at]))
+    options = lines[at].strip_prefix("{child}: {farm_name}: ") else panic("{lines[at]} is wrong")
+    expect options.ends_with(" --fields {field_count} --level {level.name}")
+    expect reader.texts(sheets[at])[2] == child and given.size == field_count
+    expect reader.texts(keys[at])[..3] == ["Key to {farm_name}", options, child]
+    expect level.fewest_pairs <= square_count(keys[at]) <= level.most_pairs
+    expect maps.answers(reader.neighbors(given), given.map(field => field.paint))
+      == [reader.patches(keys[at]).map(field => field.paint)]
+
+    // A spoiled sheet can be replaced.
+    alone = run_command(options)
+    expect alone.stderr == "{farm_name}: {options}\n" and reader.patches(alone.stdout) == given
+  }
+}
+
+test "a class of three gets three sheets and two pages of keys" with scenarios {
+  with_tool(() => {
+    write_file("class.txt", "Ada, easy, 18\nBen\nChloe, hard\n")
+    result = run_command("--class class.txt --seed 7 --out sheets.html --key keys.html")
+    expect result.exit_code == 0 and result.stdout == ""
+    expect result.stderr.starts_with("Class: --seed 7 --fields 30 --level medium\n")
+
+    (sheets, keys) = (saved("sheets.html"), saved("keys.html"))
+    expect svg.pages(sheets).map(page => page.size) == [1, 1, 1]
+    expect svg.pages(keys).map(page => page.size) == [2, 1]
+    asked: List<(Text, Level, Int)> = [
+      ("Ada", :easy, 18),
+      ("Ben", :medium, 30),
+      ("Chloe", :hard, 30),
+    ]
+    check_set(pictures(sheets), pictures(keys), result.stderr, asked)
+  })
+}
+
+test "an untidy list takes what it leaves out from the options" with scenarios {
+  with_tool(() => {
+    write_file("class.txt", "\u{feff}Sam,,\r\n\r\n  Sam , Easy \r\nZoë <Zo> O'Neil & Co,,80")
+    options = "--class class.txt --seed 2 --level hard --fields 24"
+    result = run_command("{options} --out sheets.html")
+    expect result.exit_code == 0 and result.stdout == ""
+    expect result.stderr.starts_with("Class: --seed 2 --fields 24 --level hard\n")
+    expect run_command("{options} --key keys.html")
+      == CommandResult { stdout: saved("sheets.html"), stderr: result.stderr }
+
+    asked: List<(Text, Level, Int)> = [
+      ("Sam", :hard, 24),
+      ("Sam", :easy, 24),
+      ("Zoë <Zo> O'Neil & Co", :hard, 80),
+    ]
+    check_set(pictures(saved("sheets.html")), pictures(saved("keys.html")), result.stderr, asked)
+  })
+}
+
+test "a set with no seed is new, and its options make it again" with scenarios {
+  with_tool(() => {
+    write_file("class.txt", "Ada\nBen\n")
+    first = run_command("--class class.txt")
+    expect first.exit_code == 0 and run_command("--class class.txt").stdout != first.stdout
+    expect run_command("--class class.txt {first.stderr.lines()[0].trim_prefix("Class: ")}")
+      == first
+  })
+}
+
+// Returns what's said by a run that has to exit with `code`, and change no file.
+fn refusal(code: u8, list: [u8], options: Str) -> Text {
+  write_file("class.txt", list)
+  write_file("old.html", "old")
+  result = run_command(options)
+  expect result.exit_code == code and result.stdout == ""
+  expect read_file_bytes("class.txt") == copy list
+  expect read_file("old.html") == "old" and read_file("new.html") is none
+  result.stderr
+}
+
+test "a wrong list exits with 2" with scenarios {
+  stems = "Al Bel Cor Dan El Fen Gal".words().list()
+  crowd = stems.flat_map(stem => "a ia o en is y".words().map(ending => "{stem}{ending}\n"))
+  (list, message): (Text, Text) = each(
+    ("Ada\n\nBen, tricky\nChloe, easy, 14\n", "line 3: the level must be easy, medium or hard"),
+    ("Ada, easy, 80\n, easy, 20\n", "line 2: the name is missing"),
+    (crowd[..41].join(""), "line 41: a class can have at most 40 children"),
+    ("\n  \n", "it has no children"),
+  )
+  outputs = each("", "--out old.html --key new.html", "--out new.html --key old.html")
+  with_tool(() => {
+    expect refusal(2, list, "--class class.txt --seed 1 {outputs}")
+      == "four-paints: the list is wrong: {message}\n"
+  })
+}
+
+test "a list that isn't UTF-8 exits with 2, and one that can't be read with 1" with scenarios {
+  with_tool(() => {
+    outputs = "--out old.html --key new.html"
+    expect refusal(2, ['Z', 'o', 0xeb], "--class class.txt {outputs}").contains("isn't UTF-8")
+    expect refusal(1, "Ada", "--class missing.txt {outputs}").contains("couldn't read the list")
+    expect refusal(1, "Ada", "--class . {outputs}").contains("couldn't read the list")
+  })
+}
+
+test "neither document takes the list's place" with scenarios {
+  outputs =
+    each("--out new.html --key ./class.txt", "--out class.txt --key new.html", "--key class.txt")
+  with_tool(() => {
+    expect refusal(2, "Ada\nBen, easy, 16\n", "--class class.txt --seed 1 {outputs}")
+      .contains("the list itself")
+
+    result = run_command("--class class.txt --seed 1 --out sheets.html --key keys.html")
+    expect result.exit_code == 0 and result.stdout == ""
+    expect result.stderr.contains("--fields 16 --level easy")
+  })
+}
+
+test "whatever fails, the list isn't overwritten" with scenarios {
+  outputs = each("--out ./class.txt", "--out sheets.html --key ./class.txt")
+  with_tool(() => {
+    write_file("class.txt", "Ada, easy, 15\n")
+    result = simulate(() => run_command("--class class.txt --seed 1 {outputs}"))
+    expect result.exit_code != 0 and read_file("class.txt") == "Ada, easy, 15\n"
+    expect read_file("sheets.html") is none
+  })
+}
+
+test "a set's sheets and options stay if its keys can't be saved" with scenarios {
+  key_path = each("missing/keys.html", "class.txt/keys.html", "./sheets.html")
+  with_tool(() => {
+    write_file("class.txt", "Ada\nBen\n")
+    alone = run_command("--class class.txt --seed 1")
+    result = run_command("--class class.txt --seed 1 --out sheets.html --key {key_path}")
+    expect result.exit_code == 1 and read_file("sheets.html") == alone.stdout
+    expect result.stderr.starts_with("{alone.stderr}four-paints: couldn't write the key")
   })
 }
