@@ -21,10 +21,10 @@ table look_of(paint: Paint) -> Look {
   :blue   => :blue
 }
 
-fn pattern(paint: Paint) -> Html {
+fn pattern(paint: Paint, transform: Text?) -> Html {
   look = look_of(paint)
   """
-    <pattern id="{paint.name}" width="32" height="32" patternUnits="userSpaceOnUse">
+    <pattern id="{paint.name}" width="32" height="32" patternUnits="userSpaceOnUse" patternTransform="{transform}">
     <rect width="32" height="32" fill="{look.color}"/>
     <path d="{look.strokes}" fill="none" stroke="{look.ink}" stroke-width="3.5" stroke-linecap="round"/>
     </pattern>
@@ -33,8 +33,8 @@ fn pattern(paint: Paint) -> Html {
 }
 
 // A picture that's 190 mm wide, and brings its own hatchings.
-pub fn picture(title: Str, height_in_mm: Int, body: [Html]) -> Html {
-  patterns = Paint.all.map(pattern)
+fn picture(title: Str, height_in_mm: Int, body: [Html], hatching_transform: Text? = none) -> Html {
+  patterns = Paint.all.map(paint => pattern(paint, hatching_transform))
   height = height_in_mm * mm
   """
     <svg xmlns="http://www.w3.org/2000/svg" width="190mm" height="{height_in_mm}mm" viewBox="0 0 1900 {height}" font-family="Verdana, 'DejaVu Sans', sans-serif" fill="#26301f">
@@ -47,7 +47,7 @@ pub fn picture(title: Str, height_in_mm: Int, body: [Html]) -> Html {
     """
 }
 
-pub const page_height_in_mm = 250  // This prints at full size on both A4 and Letter paper.
+const page_height_in_mm = 250  // This prints at full size on both A4 and Letter paper.
 
 // A page that's a file of its own.
 pub fn page(title: Str, subtitle: Str, body: [Html]) -> Text {
@@ -58,6 +58,16 @@ pub fn page(title: Str, subtitle: Str, body: [Html]) -> Text {
 pub fn page_for(child: Str, title: Str, subtitle: Str, body: [Html]) -> Html {
   top = [heading(title, 140, subtitle, 200), name_tag.draw(child)]
   picture(title, page_height_in_mm, [Html.join(top), Html.join(body)])
+}
+
+// What's painted on half a page is shrunk by this. Any more, and a key's numbers would be under
+// 6.5 points.
+const shrink = 0.65
+
+// Its hatchings are enlarged, so that they come out at their usual size. A browser may print them
+// at only 72 dots to the inch, where smaller crosses would blur into dots.
+pub fn half_page(title: Str, body: [Html]) -> Html {
+  picture(title, page_height_in_mm / 2, body, "scale({(1.0 / shrink).to_fixed(4)})")
 }
 
 fn heading(title: Str, title_y: Int, subtitle: Str, subtitle_y: Int) -> Html {
@@ -116,9 +126,9 @@ pub fn map(land: Farm, painted: [Paint?], labels: [Html]) -> Html {
   "<g id='farm' transform='translate(50 220)'>\n{fields(land, painted)}{Html.join(labels)}</g>\n"
 }
 
-// The same on half a page. Any smaller, and a key's numbers would be under 6.5 points.
+// The same on half a page.
 pub fn small_map(land: Farm, painted: [Paint?], labels: [Html]) -> Html {
-  "<g id='farm' transform='translate(30 130) scale(0.65)'>\n{fields(land, painted)}{Html.join(labels)}</g>\n"
+  "<g id='farm' transform='translate(30 130) scale({shrink})'>\n{fields(land, painted)}{Html.join(labels)}</g>\n"
 }
 
 fn fields(land: Farm, painted: [Paint?]) -> List<Html> {
@@ -140,15 +150,15 @@ pub fn legend() -> Html {
   Html.join(parts)
 }
 
-// The four paints in two rows, beside a small map.
+// The four paints in two rows, beside a small map. Only the boxes are shrunk.
 pub fn small_legend() -> Html {
-  var parts = List<Html>()
+  var boxes = List<Html>(), captions = List<Html>()
   for at, paint in Paint.all {
-    (left, top) = (1240 + 320 * (at % 2), 150 + 84 * (at / 2))
-    parts.push(box(left, top, 64, 64, paint))
-    parts.push(words(left + 84, top + 26, 28, paint.name))
-    parts.push(words(left + 84, top + 58, 25, look_of(paint).hatching))
+    (column, row) = (at % 2, at / 2)
+    boxes.push(box(500 * column, 120 * row, 128, 96, paint))
+    captions.push(words(1340 + 325 * column, 176 + 78 * row, 28, paint.name))
+    captions.push(words(1340 + 325 * column, 208 + 78 * row, 25, look_of(paint).hatching))
   }
 
-  Html.join(parts)
+  "<g id='legend' transform='translate(1240 150) scale({shrink})'>\n{boxes}</g>\n{captions}"
 }

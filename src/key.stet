@@ -28,7 +28,7 @@ pub fn draw_set(set: ClassSet) -> Text {
 fn half_page(entry: Entry) -> Html {
   title = "Key to {entry.farm_name}"
   heading: Html = "<text x='70' y='106' font-size='40' font-weight='bold'>{title}</text>\n"
-  drawing.picture(title, drawing.page_height_in_mm / 2, [
+  drawing.half_page(title, [
     heading,
     words(950, 106, 28, entry.recipe.options()),
     name_tag.draw(entry.child.name),

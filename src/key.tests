@@ -103,6 +103,7 @@ fn check_half_page(half: Str, entry: Entry) {
   expect lines.remove(2) == entry.child.name
   expect lines.join(" ") == reader.texts(full).join(" ")
   expect reader.boxes(half).map(swatch => swatch.paint) == [:red, :yellow, :green, :blue]
+  expect Paint.all.all(paint => reader.hatching(half, paint) == reader.hatching(full, paint))
 }
 
 test "a set's keys go two to a page, in the list's order" {

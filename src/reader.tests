@@ -39,7 +39,7 @@ pub fn copies_as_black(name: Str) -> Bool {
 }
 
 fn groups(root: Element, id: Str) -> List<Element> {
-  expect root.all("g").all(group => group.get("id")[..] is "farm" | "pair")
+  expect root.all("g").all(group => group.get("id")[..] is "farm" | "pair" | "legend")
   root.all("g").filter(group => group.get("id") == id)
 }
 
@@ -93,7 +93,10 @@ pub fn patches(source: Str) -> List<Patch> {
 
 // The boxes beside the farm, which are the legend's and the pictures of the rules.
 pub fn boxes(source: Str) -> List<Patch> {
-  page(source).all("polygon").map(polygon => patch(polygon, Place {}))
+  root = page(source)
+  shrunk = groups(root, "legend")
+    .flat_map(group => group.all("polygon").map(polygon => patch(polygon, place_of(root, group))))
+  shrunk + root.all("polygon").map(polygon => patch(polygon, Place {}))
 }
 
 // A field of the pair's picture, and what's in it from left to right, such as "red or blue".
@@ -149,6 +152,12 @@ pub fn hatching(source: Str, paint: Paint) -> Hatching {
     else panic("{paint.name} should have one pattern")
   [ground, strokes] = pattern.children else panic("{paint.name} isn't strokes on a ground")
   expect ground.name == "rect" and strokes.name == "path" and strokes.get("fill") == "none"
+
+  // It's enlarged by as much as the farm is shrunk, so its lengths are those on paper.
+  root = page(source)
+  transform = pattern.attributes.get("patternTransform") else "scale(1)"
+  enlarged = number(transform.trim_prefix("scale(").trim_suffix(")"))
+  expect (enlarged * place_of(root, farm_group(root)).scale - 1.0).abs() < 0.001
 
   tile = pattern.get("width")
   expect pattern.get("patternUnits") == "userSpaceOnUse" and pattern.get("height") == tile

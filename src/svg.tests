@@ -10,7 +10,7 @@ table known_attributes(name: Str) -> Str? {
   "title"   => ""
   "desc"    => ""
   "defs"    => ""
-  "pattern" => "id width height patternUnits"
+  "pattern" => "id width height patternUnits patternTransform"
   "g"       => "id transform"
   "path"    => "d fill stroke stroke-width stroke-linecap"
   "polygon" => "points fill stroke stroke-width stroke-linejoin"
