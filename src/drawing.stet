@@ -80,6 +80,9 @@ fn heading(title: Str, title_y: Int, subtitle: Str, subtitle_y: Int) -> Html {
 
 // An HTML file that prints each of `pages` on a piece of paper. Its margins leave a little more
 // than 190 by 250 mm of both A4 and Letter, so that no page is shrunk or runs over.
+//
+// The clip hides nothing. Without it, Chromium prints each painted shape's hatching as an image of
+// the whole page, and a class's print job takes hundreds of megabytes.
 pub fn document(title: Str, pages: [Html]) -> Text {
   sections = pages.map(section)
   html: Html = """
@@ -93,6 +96,7 @@ pub fn document(title: Str, pages: [Html]) -> Text {
     body \{ margin: 0 }
     svg \{ display: block; margin: 0 auto }
     svg + svg \{ border-top: 0.2mm dashed #26301f }
+    polygon, circle \{ clip-path: inset(-10px) }
     section + section \{ break-before: page }
     </style>
     </head>
