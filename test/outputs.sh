@@ -4,8 +4,6 @@
 # simulated machine can't redirect.
 set -eu
 
-options="--seed 1 --fields 20 --level easy"
-"$PROGRAM" $options --out sheet.expected --key key.expected 2> log
 ln -s a link-to-a
 ln -s /dev/stdout link-to-stdout
 
@@ -32,20 +30,28 @@ is_right() {
   fi
 }
 
-names="a ./a link-to-a b /dev/stdout /dev/fd/1 link-to-stdout"
-faults=0
-for stdout in a other piped; do
-  for out in "" $names; do
-    for key in $names; do
-      rm -f a b other piped
-      if [ "$stdout" = piped ]; then run | cat > piped; else run > "$stdout"; fi
-      if ! is_right; then
-        echo "wrong: ${out:+--out $out }--key $key > $stdout"
-        faults=$((faults + 1))
-      fi
+try_every_place() {
+  options=$1
+  "$PROGRAM" $options --out sheet.expected --key key.expected 2> log
+  for stdout in a other piped; do
+    for out in "" $names; do
+      for key in $names; do
+        rm -f a b other piped
+        if [ "$stdout" = piped ]; then run | cat > piped; else run > "$stdout"; fi
+        if ! is_right; then
+          echo "wrong: $options ${out:+--out $out }--key $key > $stdout"
+          faults=$((faults + 1))
+        fi
+      done
     done
   done
-done
+}
+
+names="a ./a link-to-a b /dev/stdout /dev/fd/1 link-to-stdout"
+faults=0
+echo Ada > class.txt
+try_every_place "--seed 1 --fields 20 --level easy"
+try_every_place "--seed 1 --fields 20 --level easy --class class.txt"
 
 echo "$faults faults"
 [ "$faults" = 0 ]

@@ -4,8 +4,8 @@ const perCssPixel = 254 / 96;
 const hatchings = { red: "stripes", yellow: "dots", green: "crosses", blue: "waves" };
 
 // Returns a function that says whether the copy is black at a point.
-function photocopy(image) {
-  const [width, height] = [1900, 2500];
+function photocopy(image, height) {
+  const width = 1900;
   const canvas = Object.assign(document.createElement("canvas"), { width, height });
   const context = canvas.getContext("2d");
   context.drawImage(image, 0, 0, width, height);
@@ -97,10 +97,10 @@ function* faultsOfDabs(svg, isBlack) {
   }
 }
 
-function* faultsOfLayout(svg) {
+function* faultsOfLayout(svg, height) {
   const paper = svg.getBoundingClientRect();
   const size = [paper.width, paper.height].map(length => Math.round(length * perCssPixel));
-  if (size.join() !== "1900,2500") yield `the page is ${size.join(" by ")}`;
+  if (size.join() !== `1900,${height}`) yield `the page is ${size.join(" by ")}`;
 
   for (const element of svg.querySelectorAll("text, polygon")) {
     const { left, top, right, bottom } = element.getBoundingClientRect();
@@ -110,13 +110,42 @@ function* faultsOfLayout(svg) {
   }
 }
 
+// Words are measured by their ink, since an accent may reach above its line.
+function boundsOfInk(text) {
+  const context = document.createElement("canvas").getContext("2d");
+  const { fontWeight, fontSize, fontFamily } = getComputedStyle(text);
+  context.font = `${fontWeight} ${fontSize} ${fontFamily}`;
+  const ink = context.measureText(text.textContent);
+  const [{ x, width }, y] = [text.getBBox(), text.y.baseVal[0].value];
+  const from = onPaper(new DOMPoint(x, y - ink.actualBoundingBoxAscent), text);
+  const to = onPaper(new DOMPoint(x + width, y + ink.actualBoundingBoxDescent), text);
+  return { text, from, to };
+}
+
+function* faultsOfWords(svg) {
+  const lines = Array.from(svg.querySelectorAll("text"), boundsOfInk);
+  for (const [at, { text, from, to }] of lines.entries()) {
+    const points = parseFloat(getComputedStyle(text).fontSize) * text.getCTM().a * (72 / 96);
+    if (points < 6.5) yield `only ${points} points: ${text.textContent}`;
+    if (from.y < 0) yield `cut off: ${text.textContent}`;
+
+    for (const other of lines.slice(0, at)) {
+      if (["x", "y"].every(axis => from[axis] < other.to[axis] && other.from[axis] < to[axis])) {
+        yield `${text.textContent} runs into ${other.text.textContent}`;
+      }
+    }
+  }
+}
+
 window.onload = () => {
   const pages = Array.from(document.querySelectorAll("div"));
   const faults = pages.flatMap(({ title, children: [svg, image] }) => {
     const isKey = title.startsWith("key");
-    const isBlack = photocopy(image);
+    const height = title.startsWith("key of a set") ? 1250 : 2500;
+    const isBlack = photocopy(image, height);
     const found = [
-      ...faultsOfLayout(svg),
+      ...faultsOfLayout(svg, height),
+      ...faultsOfWords(svg),
       ...faultsOfFields(svg, isBlack, isKey),
       ...faultsOfDabs(svg, isBlack),
     ];
