@@ -31,6 +31,13 @@ pub spec fn serves(set: ClassSet, children: [Child]) -> Bool {
 pub fn make(seed: u64, children: [Child]) -> ClassSet {
   claim if succeeds { serves(result, children) }
 
+  // A child's options make the same farm name and the same puzzle by themselves.
+  claim if succeeds {
+    every entry in result.entries {
+      entry.farm_name == names.farm_name(entry.recipe) and entry.made == maker.make(entry.recipe)
+    }
+  }
+
   var entries = List<Entry>()
   for child in children { entries.push(make_entry(seed, child, entries)) }
   ClassSet { entries }
@@ -41,6 +48,22 @@ pub fn make(seed: u64, children: [Child]) -> ClassSet {
 // A farm whose name is taken is dropped and not renamed, since its options have to make it again.
 // At most 39 of the 640 names are taken, so this seldom needs a second try.
 fn make_entry(set_seed: u64, child: Child, earlier: [Entry]) -> Entry {
+  claim if succeeds {
+    result.child == child
+      and result.made.level == child.level
+      and result.made.farm.fields.size == child.field_count
+  }
+
+  claim if succeeds {
+    result.farm_name == names.farm_name(result.recipe) and result.made == maker.make(result.recipe)
+  }
+
+  claim if succeeds {
+    every other in earlier {
+      other.farm_name != result.farm_name and other.made.farm.fields != result.made.farm.fields
+    }
+  }
+
   var rng = random.stream(set_seed, earlier.size)
   loop {
     seed = u64(rng.below(seed_count))

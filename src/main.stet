@@ -42,6 +42,20 @@ claim before key.draw(_, _, made) {
   any sheet.draw(_, _, drawn) returned _ { drawn == made }
 }
 
+// A set's sheets are for the children in the list, each with the level and the size asked for.
+claim before sheet.draw_set(set) {
+  any cli.read<Options>(_, _, _, _, _) returned options {
+    any roster.parse(_, level, field_count) returned children {
+      level == options.level and field_count == options.fields and class_set.serves(set, children)
+    }
+  }
+}
+
+// A set's keys are drawn from the same children, farm names and puzzles as its sheets.
+claim before key.draw_set(set) {
+  any sheet.draw_set(drawn) returned _ { drawn == set }
+}
+
 const standard_output: Path = "/dev/stdout"
 
 // Returns the names of where the sheet went. Standard output may be the very file that `out` names,
@@ -95,6 +109,11 @@ fn run_single(options: Options, recipe: Recipe) -> u8 {
 
 // `recipe` has the set's seed, and the level and size for children who aren't given their own.
 fn run_class(options: Options, recipe: Recipe, list: Path) -> u8 {
+  // Nothing is written until the list has been found safe, and every puzzle has been made.
+  claim before io.save_or_print(_, _) {
+    would_overwrite returned false and class_set.make returned _
+  }
+
   bytes = io.read(list) catch e {
     return io.report(1, "four-paints: couldn't read the list: {e}")
   }
