@@ -5,7 +5,7 @@ A maker of map-coloring puzzles, where a few painted fields force the color of a
 It draws two SVG pages. The **sheet** is for the child: a farm with about a third of its fields
 painted, and no numbers. Each paint has a hatching too, so a black and white copy and a pencil will
 do. The **key** is for the teacher: it numbers the blank fields in an order that solves them, and
-explains the harder steps.
+explains the harder steps. For a whole class, it makes a set of each, as two HTML documents.
 
 ## Running it
 Build it with `stet build`, which writes tmp/main. Then:
@@ -20,10 +20,41 @@ Build it with `stet build`, which writes tmp/main. Then:
 | `-s`, `--seed` | Which puzzle to make. Without it, each run makes a new one. |
 | `-o`, `--out` | Where to save the sheet. Without it, the sheet goes to standard output. |
 | `-k`, `--key` | Where to save the key. Without it, there's no key. |
+| `--class` | A list of children to make a set for. |
 
 The options that make the same puzzle again go to standard error, and are on the key. Print the
 pages from a browser at full size. They're 190 by 250 mm, to fit both A4 and Letter. On A4,
 side margins of over 10 mm make the browser shrink them.
+
+A seed needn't keep its puzzle in a later version, so make a lost key with the version that made
+the sheet.
+
+## A set for a class
+    tmp/main --class class.txt --out sheets.html --key keys.html
+
+The list is UTF-8 text, with a line for each of 1 to 40 children:
+
+    Ada, easy, 18
+    Ben
+    Chloe, hard
+    Dev, , 50
+
+A line has a name of up to 40 characters, and then may have a level and a number of fields. What it
+leaves out comes from `--level` and `--fields`. If a line is wrong, the program says which, and
+writes nothing.
+
+Print the two documents from a browser, with its default margins. Each sheet has a page of its own,
+with the child's name and no level, and the keys go two to a page. No two children get the same map
+or the same farm name. Most sets take a few seconds, and forty hard puzzles of 15 fields about 15.
+
+Standard error gets the set's options, and then each child's:
+
+    Class: --seed 7 --fields 30 --level medium
+    Ada: Buttercup Meadow Farm: --seed 700576482179 --fields 18 --level easy
+
+With the same list, the first line's options make the same set again, and children who are added at
+the end don't change the others' puzzles. To replace a spoiled sheet, run that child's options
+without `--class`.
 
 ## Solving a puzzle
 Fields that share a border have different paints. Meeting at a point doesn't count.
@@ -32,7 +63,8 @@ Fields that share a border have different paints. Meeting at a point doesn't cou
   that borders the two of them has neither.
 
 An easy puzzle needs only elimination. The key to a medium one uses a pair once or twice, and the key
-to a hard one three to six times.
+to a hard one three to six times. That counts the pairs in the key's order, and another order may
+need fewer. Medium and hard sheets explain a pair in words and a picture.
 
 ## What's proved
 For every puzzle that's made:
@@ -47,6 +79,15 @@ For every puzzle that's made:
   a hard puzzle in any order.
 - It has the number of fields and the level that were asked for, and the sheet and the key are drawn
   from the same puzzle.
+
+For every set that's made:
+- It has one puzzle for each child that was read from the list, in order, with that child's level and
+  number of fields. The sheets and the keys are drawn from the same children, farm names and puzzles.
+- No two children have the same farm name, or the same list of outlines for their fields. That's
+  checked as each puzzle is made, and a repeat is thrown away.
+- A child's seed, level and size make the same puzzle and farm name by themselves. Printing them as
+  options is only tested.
+- Neither document is written until every puzzle has been made.
 
 These are checked on every run, and a farm or a puzzle that fails is thrown away. It's proved that
 none gets past the checks:
@@ -63,11 +104,19 @@ puzzle is ever found.
 ## What's only tested
 - **The pages.** Tests read the SVG back at its printed size, measure its borders, count its answers
   by trying every paint, and follow the key's numbers and words. They check the legend, the pictures
-  of the rules, and that no words overlap or leave the page, by an estimate of their width.
+  of the rules and of a pair, and that no words overlap or leave the page, by an estimate of their width.
+- **A set's documents.** Tests check that each sheet is the usual one with a name, and that the key
+  with that name solves it. test/print.sh measures the widest names and the smallest type in Chromium,
+  and test/paper.py has it print forty children's pages as a PDF, on A4 and Letter. No other browser
+  has been tried. A letter under a tall stack of accents may be cut off.
+- **The list.** Reading it, and that it's never written over, which test/list.sh tries by links too.
+- **A set's seeds.** That sets from different seeds differ, and that adding children changes nothing
+  for the others.
 - **A black and white copy.** Tests check that each hatching is dark on a light ground.
   test/print.sh has Chromium draw a few pages, turns them black and white, and finds each border,
   and each paint by the shape of its hatching. It's skipped where there's no Chromium. Nothing has
-  been tried on a real printer or copier.
+  been tried on a real printer or copier. In Chromium's PDFs, the hatchings have only 72 dots to the
+  inch, and are softer than in the pictures that are tested.
 - **Room for the numbers.** That each field has it is checked on every run, but the check isn't proved.
 - **The farm's shape.** That the fields fit together with no holes or overlaps, that every outline
   goes clockwise, and which short borders are removed and which lengthened. No check on a run looks
