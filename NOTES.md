@@ -1,10 +1,12 @@
 # Notes
 
 ## Open questions about the spec
-- **Does the key need the pair's picture too?** Taken as no. The picture goes with the pair tip, on
-  every medium or hard sheet, alone or in a set. A key explains its pairs by the fields of its own map.
-- **What is a "character" of a name?** Taken as what a reader sees as one, so a letter and its accents
-  count once however they're stored. The control characters are Unicode's, such as a tab.
+- **May two lines choose the same map or farm name?** Taken as no, since rule 7 forbids it and rule 10
+  forbids changing either puzzle. The list is refused, so one favorite can't go to two children in a
+  set. Different seeds can share a farm name, and one seed can make the same map at two levels.
+- **What if a line chooses a map or a farm name that the set's seed would give to another child?** The
+  line's seed wins, wherever it is in the list, and the other child gets another puzzle. So a line with
+  a seed that's added at the end can change earlier children's puzzles, though only after such a clash.
 
 ## Rules that must always hold
 1. Fields that share a border never have the same paint. Meeting at a point doesn't count.
@@ -18,6 +20,9 @@
 8. Each child gets exactly one sheet, of the level and size asked for, and the key with that child's
    name and farm solves it.
 9. Every sheet in a set, as printed, keeps every rule that a single sheet keeps.
+10. When a set is made, a child whose line has a seed gets that very puzzle, with the child's name on
+    its sheet and its key.
+11. A list with no seeds makes the same set as it did before a line could have one.
 
 ## Other rules
 ### Settled by the owner
@@ -30,6 +35,9 @@
 - "A few painted fields" is under half of them.
 - A level counts the pairs in the key's order, though another order may need fewer.
 - Farm names differ within a set. Farms from separate runs may share one.
+- A key doesn't need the pair's picture. It explains its pairs by the fields of its own map.
+- A name's characters are counted as a reader sees them, so a letter and its accents are one. The
+  control characters are Unicode's, such as a tab.
 
 ### The puzzle and its pages
 - A border of up to 2 mm is shrunk to a point, so its fields stop being neighbors. It's lengthened
@@ -52,11 +60,13 @@ These apply to a set's two documents too.
 
 ### A set for a class
 - Tabs and other white space around a part of a line are ignored, as spaces are. Spaces inside a name
-  are kept. A line with more than three parts is wrong, even if the last is empty.
+  are kept. A line with more than four parts is wrong, even if the last is empty.
+- If two lines choose the same map or farm name, the later one is wrong, and the message gives both.
+  That's only looked for once every line can be read.
 - A name always fits on its sheet and its key. One that might be too wide is fitted to a set width.
 - A set's keys have no type under 6.5 points. Their maps are smaller than the sheets'.
-- A child's puzzle depends on the set's seed, the child's level, size and place in the list, and the
-  puzzles before it. It doesn't depend on any child's name.
+- The puzzle of a child with no seed depends on the set's seed, the child's level, size and place in
+  the list, the puzzles before it, and those that any line chooses. It doesn't depend on any child's name.
 - A wrong or empty list, or one that isn't UTF-8, exits with 2. So does a document that would go to the
   list itself, even by standard output. A list that can't be read exits with 1. Neither these nor a
   puzzle that can't be found change any file.
