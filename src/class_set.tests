@@ -47,3 +47,20 @@ test "sets from seeds that are close share no puzzle" {
   maps = seeds.flat_map(seed => make(seed, sams(10)).entries.map(entry => entry.made.farm.fields))
   expect Set.of(maps).size == 50
 }
+
+// These were recorded before a line could have a seed.
+test "a list with no seeds makes the set that it always has" {
+  recorded: List<u64> = [
+    702921833158, 271697411743, 420448614880, 255025609152, 419360200254, 948407059934,
+    910813182830, 27861011059, 563562864300, 835494012731, 112482784001, 548385986737, 95342791500,
+    401764730983, 550406732934, 811189320484, 429185064259, 295416974082, 810560234896,
+    493659784851, 652725797730, 234366510864, 388811379187, 650292908629, 313796593958,
+    819124647812, 134160731481, 215587360594, 361182832823, 332319827031, 566303870746,
+    827519270832, 622608491877, 193251929790, 334640233362, 209780441544, 799240310211,
+    588647314353, 881096668587, 504622270593,
+  ]
+  expect recipes(make(1, sams(40))).map(recipe => recipe.seed) == recorded
+
+  // Some child's first farm name was taken, so this covers a second try too.
+  expect recorded != List.filled_by(40, place => u64(random.stream(1, place).below(seed_count)))
+}
