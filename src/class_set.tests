@@ -1,6 +1,8 @@
+import ./puzzle { Level }
+
 // Children who all have the same name, and the puzzle that's quickest to make.
 fn sams(count: Size) -> List<Child> {
-  List.filled(count, Child { name: "Sam", level: :easy, field_count: 15 })
+  List.filled_by(count, at => Child { line: at + 1, name: "Sam", level: :easy, field_count: 15 })
 }
 
 fn recipes(set: ClassSet) -> List<Recipe> { set.entries.map(entry => entry.recipe) }
@@ -29,7 +31,7 @@ test "a name or a map that's taken is passed over" {
   child = sams(1)[0]
   [other, first] = make(1, sams(2)).entries else panic("there are two children")
   taken = each(Entry { ..other, farm_name: first.farm_name }, Entry { ..other, made: first.made })
-  second = make_entry(1, child, [taken])
+  second = random_entry(1, 1, child, [taken])
   expect second.farm_name != first.farm_name and second.made.farm != first.made.farm
 }
 
@@ -63,4 +65,60 @@ test "a list with no seeds makes the set that it always has" {
 
   // Some child's first farm name was taken, so this covers a second try too.
   expect recorded != List.filled_by(40, place => u64(random.stream(1, place).below(seed_count)))
+}
+
+// A class with a line for each of these seeds, levels and sizes.
+fn choosers(choices: [Recipe]) -> List<Child> {
+  List.filled_by(choices.size, at => {
+    Recipe { seed, level, field_count } = choices[at]
+    Child { line: at + 1, name: "Sam", level, field_count, seed }
+  })
+}
+
+fn small(seed: u64, level: Level) -> Recipe { Recipe { seed, level, field_count: 18 } }
+
+test "a child with a seed gets its puzzle, and the others keep theirs" {
+  (set_seed, at) = (u64(each(1, 2)), each(0..3))
+  recipe = Recipe { seed: each(u64(0), u64.max_value()), level: :easy, field_count: 15 }
+  var children = sams(3), expected = make(set_seed, children).entries
+  children[at].seed = recipe.seed
+  expected[at] = Entry {
+    child: children[at],
+    recipe,
+    farm_name: names.farm_name(recipe),
+    made: maker.make(recipe),
+  }
+
+  expect make(set_seed, children).entries == expected
+}
+
+test "a child with no seed gives way to a line that chooses the same puzzle, before or after" {
+  (chooser, other) = each((0, 2), (2, 0))
+  usual = recipes(make(1, sams(3)))
+  var children = sams(3)
+  children[chooser].seed = usual[other].seed
+  given = recipes(make(1, children))
+  expect given[chooser] == usual[other] and given[other] != usual[other] and given[1] == usual[1]
+}
+
+test "two lines can't choose one puzzle" {
+  children = choosers([small(7, :easy), small(8, :easy), small(7, :easy)])
+  expect make(1, children) fails Repeat.map(3, 1)
+}
+
+test "two lines can't choose one map under different farm names" {
+  (first, second) = (small(27, :easy), small(27, :medium))
+  expect names.farm_name(first) != names.farm_name(second)
+  expect make(1, choosers([first, second])) fails Repeat.map(2, 1)
+}
+
+test "two lines can't choose one farm name for different maps" {
+  (first, second) = (small(4, :easy), small(57, :medium))
+  expect maker.make(first).farm != maker.make(second).farm
+  expect make(1, choosers([first, second])) fails Repeat.farm_name(2, 1)
+}
+
+test "two lines may have one seed, if it makes different farms for them" {
+  choices = [small(7, :easy), Recipe { seed: 7, level: :easy, field_count: 19 }]
+  expect recipes(make(1, choosers(choices))) == choices
 }

@@ -117,7 +117,12 @@ test "a set's keys go two to a page, in the list's order" {
 
 test "the longest key fits on half a page, with nothing in the way of anything else" {
   entry = Entry {
-    child: roster.Child { name: each("W", "李").repeat(40), level: :hard, field_count: 80 },
+    child: roster.Child {
+      line: 1,
+      name: each("W", "李").repeat(40),
+      level: :hard,
+      field_count: 80,
+    },
     recipe: Recipe { seed: u64.max_value(), field_count: 80, level: :medium },
     farm_name: "Gooseberry Meadow Farm",
     made: with_six_pairs(),

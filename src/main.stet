@@ -130,8 +130,12 @@ fn run_class(options: Options, recipe: Recipe, list: Path) -> u8 {
     return io.report(2, "four-paints: the list is wrong: {e}")
   }
 
-  set = class_set.make(recipe.seed, children) catch maker.NoPuzzle(_) {
-    return report_no_puzzle(recipe.seed)
+  set = class_set.make(recipe.seed, children) catch e {
+    return match e {
+      class_set.Repeat(repeat) => io.report(2, "four-paints: the list is wrong: {repeat}")
+      class_set.NoChosenPuzzle(chosen) => report_no_puzzle(chosen.seed)
+      maker.NoPuzzle(_) => report_no_puzzle(recipe.seed)
+    }
   }
 
   io.print_error("Class: {recipe.options()}")

@@ -6,7 +6,13 @@ import ./puzzle { Level }
 const most_children = 40
 const longest_name = 40
 
-pub data Child { name: Text, level: Level, field_count: FieldCount }
+pub data Child {
+  line: Int,  // This counts from 1, and includes blank lines.
+  name: Text,
+  level: Level,
+  field_count: FieldCount,
+  seed: u64? = none,  // This chooses the child's puzzle.
+}
 
 pub table Mistake   | message: LogLine {
   too_many_children | "a class can have at most 40 children"
@@ -41,7 +47,7 @@ pub fn parse(list: [u8], level: Level, field_count: FieldCount) -> List<Child> {
   for at, line in text.lines() {
     if unicode.trim(line).is_empty() { continue }
     if children.size == most_children { fail WrongList.wrong_line(at + 1, :too_many_children) }
-    child = parse_child(line, level, field_count) catch mistake {
+    child = parse_child(at + 1, line, level, field_count) catch mistake {
       fail WrongList.wrong_line(at + 1, mistake)
     }
 
@@ -52,11 +58,11 @@ pub fn parse(list: [u8], level: Level, field_count: FieldCount) -> List<Child> {
   children
 }
 
-fn parse_child(line: Str, level: Level, field_count: FieldCount) -> Child {
+fn parse_child(line_number: Int, line: Str, level: Level, field_count: FieldCount) -> Child {
   parts = line.split(',').map(part => Text(unicode.trim(part)))
   if parts.size > 3 { fail Mistake.too_many_parts }
 
-  var child = Child { name: parts[0], level, field_count }
+  var child = Child { line: line_number, name: parts[0], level, field_count }
   if child.name.is_empty() { fail Mistake.no_name }
   if child.name.char_list().any(c => unicode.category(c) == :control) {
     fail Mistake.control_character
