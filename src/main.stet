@@ -14,11 +14,12 @@ const program = "four-paints"
 // Makes a map-coloring puzzle as an SVG sheet, and its key, or a set of them for a class as HTML.
 data Options {
   fields: FieldCount = 30,  // how many fields the farm has, from 15 to 80
-  level: Level = :medium,  // easy needs only elimination, and the others need pairs too
-  seed: u64?,  // which puzzle to make, if not a new one
-  out: cli.File?,  // save the sheet here, and don't print it
-  key: cli.File?,  // save the answer here, with the fields numbered in a solving order
-  class: cli.File?,  // make a set for this list, which has "name, level, fields" for each child
+  level: Level = :medium,   // easy needs only elimination, and the others need pairs too
+  seed: u64?,               // which puzzle to make, if not a new one
+  out: cli.File?,           // save the sheet here, and don't print it
+  key: cli.File?,           // save the answer here, with the fields numbered in a solving order
+  // make a set for this list, which has "name, level, fields, seed" for each child
+  class: cli.File?,
 }
 
 Options is cli.Cli {

@@ -215,6 +215,93 @@ test "a set with no seed is new, and its options make it again" with scenarios {
   })
 }
 
+// Makes a set, checks it, and returns the children's lines from standard error.
+fn lines_of_set(list: Str, options: Str, asked: [(Text, Level, Int)]) -> List<Text> {
+  write_file("class.txt", list)
+  result = run_command("--class class.txt {options} --out sheets.html --key keys.html")
+  expect result.exit_code == 0 and result.stdout == ""
+  check_set(pictures(saved("sheets.html")), pictures(saved("keys.html")), result.stderr, asked)
+  result.stderr.lines()[1..].map(line => Text(line))
+}
+
+test "a line's seed chooses its puzzle, whatever the set's seed is" with scenarios {
+  with_tool(() => {
+    lines = lines_of_set(
+      "Ada, easy, 18, 700576482179\nBen\nChloe, hard\n",
+      "--seed {each(99, 7)}",
+      [("Ada", :easy, 18), ("Ben", :medium, 30), ("Chloe", :hard, 30)],
+    )
+    expect lines[0] == "Ada: Buttercup Meadow Farm: --seed 700576482179 --fields 18 --level easy"
+  })
+}
+
+test "a line with a seed may take its level and size from the options" with scenarios {
+  with_tool(() => {
+    options = "--seed 5 --level hard --fields 20"
+    lines = lines_of_set("Ada\nBen, , , 7\n", options, [("Ada", :hard, 20), ("Ben", :hard, 20)])
+    expect lines[1] == "Ben: Duckling Valley Farm: --seed 7 --fields 20 --level hard"
+  })
+}
+
+test "a line may have the smallest seed or the largest" with scenarios {
+  with_tool(() => {
+    list = "Ada,easy,15,0\r\nBen, Medium, 80 ,  18446744073709551615 \r\n"
+    lines = lines_of_set(list, "", [("Ada", :easy, 15), ("Ben", :medium, 80)])
+    expect lines[0].ends_with(": --seed 0 --fields 15 --level easy")
+    expect lines[1]
+      == "Ben: Heron Brook Farm: --seed 18446744073709551615 --fields 80 --level medium"
+  })
+}
+
+test "a child whose seed is missing or empty gets a puzzle from the set's seed" with scenarios {
+  list = each("Ada, easy, 18\nBen\nChloe, hard\n", "Ada, easy, 18,\nBen,,, \nChloe, hard\n")
+  with_tool(() => {
+    asked: List<(Text, Level, Int)> = [
+      ("Ada", :easy, 18),
+      ("Ben", :medium, 30),
+      ("Chloe", :hard, 30),
+    ]
+    expect lines_of_set(list, "--seed 7", asked) == [
+      "Ada: Buttercup Meadow Farm: --seed 700576482179 --fields 18 --level easy",
+      "Ben: Thistle Wood Farm: --seed 725568348601 --fields 30 --level medium",
+      "Chloe: Hedgehog Corner Farm: --seed 694449126409 --fields 30 --level hard",
+    ]
+  })
+}
+
+test "a line takes just the seeds that --seed takes" with scenarios {
+  word = each(
+    "0",
+    "007",
+    "9223372036854775808",
+    "018446744073709551615",
+    "18446744073709551616",
+    "+7",
+    "-0",
+    "-1",
+    "0x10",
+    "1_000",
+    "1e3",
+    "7.0",
+    "٧",
+  )
+  with_tool(() => {
+    write_file("class.txt", "Ada, easy, 15, {word}\n")
+    alone = run_command("--seed={word} --fields 15 --level easy")
+    result = run_command("--class class.txt")
+    expect result.exit_code == alone.exit_code
+    expect result.stderr.contains(
+      if alone.exit_code == 0 { "Ada: {alone.stderr}" } else { "line 1" }
+    )
+  })
+}
+
+test "the help shows a line's four parts" with scenarios {
+  with_tool(() => {
+    expect run_command("--help").stdout.contains("name, level, fields, seed")
+  })
+}
+
 // Returns what's said by a run that has to exit with `code`, and change no file.
 fn refusal(code: u8, list: [u8], options: Str) -> Text {
   write_file("class.txt", list)
@@ -234,6 +321,35 @@ test "a wrong list exits with 2" with scenarios {
     ("Ada, easy, 80\n, easy, 20\n", "line 2: the name is missing"),
     (crowd[..41].join(""), "line 41: a class can have at most 40 children"),
     ("\n  \n", "it has no children"),
+  )
+  outputs = each("", "--out old.html --key new.html", "--out new.html --key old.html")
+  with_tool(() => {
+    expect refusal(2, list, "--class class.txt --seed 1 {outputs}")
+      == "four-paints: the list is wrong: {message}\n"
+  })
+}
+
+test "a wrong seed, a fifth part, or a map or farm name that's chosen twice exits with 2"
+    with scenarios {
+  wrong_seed = "the seed must be a whole number from 0 to 18446744073709551615, in digits alone"
+  (list, message): (Text, Text) = each(
+    ("Ada, easy, 18, 12\n\nBen, easy, 18, 12x\n", "line 3: {wrong_seed}"),
+    (
+      "Ada, easy, 18, 12\nBen, easy, 18, 18446744073709551616\nChloe, , , -1\n",
+      "line 2: {wrong_seed}",
+    ),
+    (
+      "Ada, easy, 18, 12\nBen, easy, 18, 13, 14\n",
+      "line 2: expected at most a name, a level, a number of fields and a seed",
+    ),
+    (
+      "\nAda, , , 7\nBen\n\nChloe, medium, 30, 007\n",
+      "line 5: the map is the same as on line 2, and each child needs a different one",
+    ),
+    (
+      "Ada, easy, 18, 4\nBen, medium, 18, 57\n",
+      "line 2: the farm name is the same as on line 1, and each child needs a different one",
+    ),
   )
   outputs = each("", "--out old.html --key new.html", "--out new.html --key old.html")
   with_tool(() => {

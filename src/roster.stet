@@ -16,12 +16,13 @@ pub data Child {
 
 pub table Mistake   | message: LogLine {
   too_many_children | "a class can have at most 40 children"
-  too_many_parts    | "expected at most a name, a level and a number of fields"
+  too_many_parts    | "expected at most a name, a level, a number of fields and a seed"
   no_name           | "the name is missing"
   long_name         | "the name has more than 40 characters"
   control_character | "the name has a control character"
   unknown_level     | "the level must be easy, medium or hard"
   wrong_size        | "the number of fields must be from 15 to 80"
+  wrong_seed        | "the seed must be a whole number from 0 to 18446744073709551615, in digits alone"
 }
 
 pub type WrongList = not_utf8 | no_children | wrong_line(number: Int, Mistake)
@@ -60,7 +61,7 @@ pub fn parse(list: [u8], level: Level, field_count: FieldCount) -> List<Child> {
 
 fn parse_child(line_number: Int, line: Str, level: Level, field_count: FieldCount) -> Child {
   parts = line.split(',').map(part => Text(unicode.trim(part)))
-  if parts.size > 3 { fail Mistake.too_many_parts }
+  if parts.size > 4 { fail Mistake.too_many_parts }
 
   var child = Child { line: line_number, name: parts[0], level, field_count }
   if child.name.is_empty() { fail Mistake.no_name }
@@ -77,6 +78,10 @@ fn parse_child(line_number: Int, line: Str, level: Level, field_count: FieldCoun
   if parts.get(2) is some(digits) and not digits.is_empty() {
     number = digits.to_int() else fail Mistake.wrong_size
     child.field_count = FieldCount.of(number) else fail Mistake.wrong_size
+  }
+
+  if parts.get(3) is some(digits) and not digits.is_empty() {
+    child.seed = digits.to_u64() else fail Mistake.wrong_seed
   }
 
   child

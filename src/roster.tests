@@ -14,6 +14,17 @@ test "a missing or empty level or size comes from the options" {
   ]
 }
 
+test "a line may end with a seed, even after an empty level or size" {
+  list = "Ada, easy, 18, 700576482179\nBen, , ,\t7 \r\n\nChloe\nDev, easy, 20,\nEve,,, \n"
+  expect parse(list, :hard, 24) == [
+    Child { line: 1, name: "Ada", level: :easy, field_count: 18, seed: 700576482179 },
+    Child { line: 2, name: "Ben", level: :hard, field_count: 24, seed: 7 },
+    Child { line: 4, name: "Chloe", level: :hard, field_count: 24, seed: none },
+    Child { line: 5, name: "Dev", level: :easy, field_count: 20, seed: none },
+    Child { line: 6, name: "Eve", level: :hard, field_count: 24, seed: none },
+  ]
+}
+
 test "it ignores capitals in a level, blank lines, spaces, Windows line endings and a byte order mark" {
   expect children_of("\u{feff}Sam,,\r\n\r\n  Sam , Easy \r\nZoë <Zo> O'Neil & Co,,80")
     == [("Sam", :hard, 24), ("Sam", :easy, 24), ("Zoë <Zo> O'Neil & Co", :hard, 80)]
@@ -43,7 +54,10 @@ test "it names the first wrong line, counting blank ones" {
     ("Ben, easy, 81", Mistake.wrong_size),
     ("Ben, easy, 20.5", Mistake.wrong_size),
     ("Ben, easy, 99999999999999999999", Mistake.wrong_size),
-    ("Ben, easy, 20,", Mistake.too_many_parts),
+    ("Ben, easy, 20, 12x", Mistake.wrong_seed),
+    ("Ben, easy, 20, 7, 8", Mistake.too_many_parts),
+    ("Ben, easy, 20, 7,", Mistake.too_many_parts),
+    ("Ben,,,,", Mistake.too_many_parts),
   )
   expect children_of("Ada\n\n{line}\nChloe, easy, 14\n") fails WrongList.wrong_line(3, mistake)
 }
