@@ -122,3 +122,48 @@ test "two lines may have one seed, if it makes different farms for them" {
   choices = [small(7, :easy), Recipe { seed: 7, level: :easy, field_count: 19 }]
   expect recipes(make(1, choosers(choices))) == choices
 }
+
+// Some of these share a map or a farm name with each other, or with a puzzle from the set's seed.
+type Choice = no_seed | seed_27 | seed_14 | seed_22 | first_childs | second_childs | third_childs
+type Line { choice: Choice, is_easy: Bool }
+type Lines = List<Line> where it.size <= 5
+
+fn is_alike(a: Recipe, b: Recipe) -> Bool {
+  names.farm_name(a) == names.farm_name(b) or maker.make(a).farm.fields == maker.make(b).farm.fields
+}
+
+test "any mix of lines gets what it chose and no repeat, unless two choices are alike" (
+  lines: Lines,
+) {
+  usual = recipes(make(1, sams(3)))
+  children = List.filled_by(lines.size, at => {
+    seed: u64? = match lines[at].choice {
+      :no_seed => none
+      :seed_27 => 27
+      :seed_14 => 14
+      :seed_22 => 22
+      :first_childs => usual[0].seed
+      :second_childs => usual[1].seed
+      :third_childs => usual[2].seed
+    }
+
+    level: Level = if lines[at].is_easy { :easy } else { :medium }
+    Child { line: at + 1, name: "Sam", level, field_count: 18, seed }
+  })
+
+  chosen = children.filter_map(child => child.seed.map(seed => small(seed, child.level)))
+  var has_clash = false
+  for at, recipe in chosen {
+    has_clash = has_clash or chosen[..at].any(other => is_alike(recipe, other))
+  }
+
+  entries = make(1, children).entries catch Repeat(_) {
+    expect has_clash
+    return
+  }
+
+  expect not has_clash and entries.map(entry => entry.child) == children
+  expect entries.filter(entry => entry.child.seed is not none).map(entry => entry.recipe) == chosen
+  expect Set.of(entries.map(entry => entry.farm_name)).size == children.size
+  expect Set.of(entries.map(entry => entry.made.farm.fields)).size == children.size
+}

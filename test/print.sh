@@ -40,7 +40,11 @@ for letter in W Œ Ǆ 李 🐑 ﷽; do
   echo "$(for _ in $(seq 40); do printf %s "$letter"; done), hard, 80"
 done > class.txt
 printf '%s\n' "Zoë <Zo> O'Neil & Co, easy, 15" "Ễ Åsa Jöngy" "محمد علي" >> class.txt
+
+# This key has the longest farm name, beside options with the longest seed.
+echo "Ben, medium, 30, 18446744073709550475" >> class.txt
 "$PROGRAM" --class class.txt --seed 1 --out sheets.html --key keys.html 2> log
+grep -q 'Ben: Gooseberry Meadow Farm' log
 add_pictures sheet sheets.html >> pages.html
 add_pictures "key of a set" keys.html >> pages.html
 
@@ -48,4 +52,4 @@ add_pictures "key of a set" keys.html >> pages.html
 timeout 120 "$browser" --headless --no-sandbox --disable-background-networking \
   --user-data-dir="$PWD/profile" --dump-dom "file://$PWD/pages.html" > report.html 2> log \
   || { cat log; exit 1; }
-grep -q '<pre>24 pages have 0 faults' report.html || { head -n 40 report.html | cut -c -200; exit 1; }
+grep -q '<pre>26 pages have 0 faults' report.html || { head -n 40 report.html | cut -c -200; exit 1; }
