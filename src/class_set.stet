@@ -34,13 +34,57 @@ Repeat is Shown {
 // A line's own seed makes no puzzle, so another seed for the set wouldn't help.
 pub data NoChosenPuzzle { seed: u64 }
 
-// Each child has one entry, in the list's order, with a puzzle of the level and size asked for.
+// The entry is this child's, with the level and size asked for, and the child's seed if there's
+// one.
+spec fn suits(entry: Entry, child: Child) -> Bool {
+  entry.child == child
+    and entry.made.level == child.level
+    and entry.made.farm.fields.size == child.field_count
+    and entry.recipe.level == child.level
+    and entry.recipe.field_count == child.field_count
+    and (if child.seed is some(seed) { entry.recipe.seed == seed })
+}
+
+// Each child has one entry that suits, in the list's order.
 pub spec fn serves(set: ClassSet, children: [Child]) -> Bool {
-  set.entries.size == children.size and every at, entry in set.entries {
-    entry.child == children[at]
-      and entry.made.level == children[at].level
-      and entry.made.farm.fields.size == children[at].field_count
+  set.entries.size == children.size
+    and every at, entry in set.entries { suits(entry, children[at]) }
+}
+
+// The entry's options make the same farm name and the same puzzle by themselves.
+spec fn follows_recipe(entry: Entry) -> Bool {
+  entry.farm_name == names.farm_name(entry.recipe)
+    and maker.make(entry.recipe) returns made
+    and entry.made == made
+}
+
+// Each place that's filled has the right entry for its child, and none repeats an earlier one.
+spec fn is_sound(places: [Entry?], children: [Child]) -> Bool {
+  places.size <= children.size and every at, place in places {
+    if place is some(entry) {
+      suits(entry, children[at]) and follows_recipe(entry) and differs_from_all(entry, places[..at])
+    }
   }
+}
+
+spec fn differs_from_all(entry: Entry, places: [Entry?]) -> Bool {
+  every place in places {
+    if place is some(other) {
+      other.farm_name != entry.farm_name and other.made.farm.fields != entry.made.farm.fields
+    }
+  }
+}
+
+// Both children have a seed, and by themselves those make the same map or the same farm name.
+spec fn choose_alike(a: Child, b: Child) -> Bool {
+  a_seed = a.seed else return false
+  b_seed = b.seed else return false
+  first = Recipe { seed: a_seed, field_count: a.field_count, level: a.level }
+  second = Recipe { seed: b_seed, field_count: b.field_count, level: b.level }
+  names.farm_name(first) == names.farm_name(second)
+    or (maker.make(first) returns one
+      and maker.make(second) returns other
+      and one.farm.fields == other.farm.fields)
 }
 
 pub fn make(seed: u64, children: [Child]) -> ClassSet {
@@ -53,13 +97,28 @@ pub fn make(seed: u64, children: [Child]) -> ClassSet {
     }
   }
 
+  // A list is only refused for a repeat if two of its lines really choose one.
+  claim if fails Repeat(_) {
+    any at, child in children {
+      any other in children[..at] { choose_alike(child, other) }
+    }
+  }
+
   // A chosen puzzle can't give way to another, so all of those are made first.
   var places = List<Entry?>()
-  for child in children {
+  for at, child in children {
+    invariant places.size == at and is_sound(places, children)
+    invariant every done in 0..at { (places[done] is none) == (children[done].seed is none) }
+
     places.push(if child.seed is some(own) { chosen_entry(own, child, places) } else { none })
   }
 
   for at, child in children {
+    invariant places.size == children.size and is_sound(places, children)
+    invariant every other, place in places {
+      if place is none { other >= at and children[other].seed is none }
+    }
+
     if child.seed is none { places[at] = random_entry(seed, at, child, places) }
   }
 
@@ -68,6 +127,10 @@ pub fn make(seed: u64, children: [Child]) -> ClassSet {
 
 // Makes the entry of a child whose line has `seed`, or fails if it repeats one that's taken.
 fn chosen_entry(seed: u64, child: Child, taken: [Entry?]) -> Entry {
+  proved require child.seed == seed
+  claim if succeeds { suits(result, child) and differs_from_all(result, taken) }
+  claim if succeeds { follows_recipe(result) }
+
   recipe = Recipe { seed, field_count: child.field_count, level: child.level }
   farm_name = names.farm_name(recipe)
   made = maker.make(recipe) catch maker.NoPuzzle(_) { fail NoChosenPuzzle { seed } }
@@ -87,23 +150,9 @@ fn chosen_entry(seed: u64, child: Child, taken: [Entry?]) -> Entry {
 // A farm whose name is taken is dropped and not renamed, since its options have to make it again.
 // At most 39 of the 640 names are taken, so this seldom needs a second try.
 fn random_entry(set_seed: u64, at: Size, child: Child, taken: [Entry?]) -> Entry {
-  claim if succeeds {
-    result.child == child
-      and result.made.level == child.level
-      and result.made.farm.fields.size == child.field_count
-  }
-
-  claim if succeeds {
-    result.farm_name == names.farm_name(result.recipe) and result.made == maker.make(result.recipe)
-  }
-
-  claim if succeeds {
-    every place in taken {
-      if place is some(other) {
-        other.farm_name != result.farm_name and other.made.farm.fields != result.made.farm.fields
-      }
-    }
-  }
+  proved require child.seed is none
+  claim if succeeds { suits(result, child) and differs_from_all(result, taken) }
+  claim if succeeds { follows_recipe(result) }
 
   var rng = random.stream(set_seed, at)
   loop {

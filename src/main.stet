@@ -43,7 +43,8 @@ claim before key.draw(_, _, made) {
   any sheet.draw(_, _, drawn) returned _ { drawn == made }
 }
 
-// A set's sheets are for the children in the list, each with the level and the size asked for.
+// A set's sheets are for the children in the list, each with the level, size and any seed asked
+// for.
 claim before sheet.draw_set(set) {
   any cli.read<Options>(_, _, _, _, _) returned options {
     any roster.parse(_, level, field_count) returned children {
