@@ -115,6 +115,8 @@ pub fn make(seed: u64, children: [Child]) -> ClassSet {
 
   for at, child in children {
     invariant places.size == children.size and is_sound(places, children)
+
+    // The only places that are still empty are those that this loop has yet to fill.
     invariant every other, place in places {
       if place is none { other >= at and children[other].seed is none }
     }
