@@ -38,10 +38,11 @@ The list is UTF-8 text, with a line for each of 1 to 40 children:
     Ben
     Chloe, hard
     Dev, , 50
+    Eve, , , 7
 
-A line has a name of up to 40 characters, and then may have a level and a number of fields. What it
-leaves out comes from `--level` and `--fields`. If a line is wrong, the program says which, and
-writes nothing.
+A line has a name of up to 40 characters, and then may have a level, a number of fields and a seed.
+A level or a size that it leaves out comes from `--level` and `--fields`. If a line is wrong, the
+program says which, and writes nothing.
 
 Print the two documents from a browser, with its default margins. Each sheet has a page of its own,
 with the child's name and no level, and the keys go two to a page. No two children get the same map
@@ -52,9 +53,24 @@ Standard error gets the set's options, and then each child's:
     Class: --seed 7 --fields 30 --level medium
     Ada: Buttercup Meadow Farm: --seed 700576482179 --fields 18 --level easy
 
-With the same list, the first line's options make the same set again, and children who are added at
-the end don't change the others' puzzles. To replace a spoiled sheet, run that child's options
-without `--class`.
+With the same list, the first line's options make the same set again, and children with no seed who
+are added at the end don't change the others' puzzles. To replace a spoiled sheet, run that child's
+options without `--class`.
+
+### Choosing a child's puzzle
+To hand out a missed puzzle or a favorite, copy its level, size and seed from its key to a line:
+
+    Ada, easy, 18, 700576482179
+
+A line's seed is any number that `--seed` takes. The child gets the puzzle and the farm name that
+those options make without `--class`, whatever the set's own seed is. Children with no seed get
+puzzles from the set's seed, and the two kinds of line can be in any order.
+
+Maps and farm names still differ within a set:
+- If two lines choose the same map or the same farm name, the program names both lines, writes
+  nothing and exits with 2. To give one puzzle to two children, put them in separate lists.
+- If a line chooses a map or a farm name that the set's seed would give to another child, that other
+  child gets a different puzzle. This can in turn change those of later children with no seed.
 
 ## Solving a puzzle
 Fields that share a border have different paints. Meeting at a point doesn't count.
@@ -83,8 +99,11 @@ For every puzzle that's made:
 For every set that's made:
 - It has one puzzle for each child that was read from the list, in order, with that child's level and
   number of fields. The sheets and the keys are drawn from the same children, farm names and puzzles.
+- A child who was read with a seed gets the puzzle and the farm name that the seed, level and size
+  make by themselves. Reading the seed, and putting the child's name on the pages, are only tested.
 - No two children have the same farm name, or the same list of outlines for their fields. That's
-  checked as each puzzle is made, and a repeat is thrown away.
+  checked as each puzzle is made. A repeat from the set's seed is thrown away, and a list is only
+  refused for a repeat if two of its lines have seeds that make the same map or farm name.
 - A child's seed, level and size make the same puzzle and farm name by themselves. Printing them as
   options is only tested.
 - Neither document is written until every puzzle has been made.
@@ -109,9 +128,11 @@ puzzle is ever found.
   with that name solves it. test/print.sh measures the widest names and the smallest type in Chromium,
   and test/paper.py has it print forty children's pages as a PDF, on A4 and Letter. No other browser
   has been tried. A letter under a tall stack of accents may be cut off.
-- **The list.** Reading it, and that it's never written over, which test/list.sh tries by links too.
-- **A set's seeds.** That sets from different seeds differ, and that adding children changes nothing
-  for the others.
+- **The list.** Reading it, that a line takes the same seeds as `--seed`, which lines a message names,
+  and that it's never written over, which test/list.sh tries by links too.
+- **A set's seeds.** That sets from different seeds differ, that adding children with no seed changes
+  nothing for the others, and that a list with no seeds still makes the sets that were recorded before
+  a line could have one. test/seeds.sh hands out the largest set again by its lines' seeds.
 - **A black and white copy.** Tests check that each hatching is dark on a light ground.
   test/print.sh has Chromium draw a few pages, turns them black and white, and finds each border,
   and each paint by the shape of its hatching. It's skipped where there's no Chromium. Nothing has
