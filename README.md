@@ -84,41 +84,40 @@ need fewer. Medium and hard sheets explain a pair in words and a picture.
 
 ## What's proved
 For every puzzle that's made:
-- Two fields are neighbors exactly when their outlines go along the same side in opposite directions,
-  as those of fields that lie on either side of it do. The sides join each corner to the next, and
-  the last to the first. Fields that only meet at a point aren't neighbors.
-- The answer paints every field, keeps the given ones, and has no neighbors that match.
+- It has the number of fields and the level that were asked for.
+- Two fields are neighbors exactly when they have a whole side in common, so meeting at a point
+  doesn't count. This relies on the farm's shape, which is only tested (see below).
+- The answer paints every field, keeps the given paints, and has no neighbors that match.
 - No other coloring does that.
 - Each of the key's steps follows from the given fields and the earlier steps, by elimination or by
   a pair, and the steps end at the answer.
-- The key uses a pair only when elimination is stuck, and elimination alone can't finish a medium or
-  a hard puzzle in any order.
-- It has the number of fields and the level that were asked for, and the sheet and the key are drawn
-  from the same puzzle.
+- The key uses a pair only when elimination is stuck. Elimination alone can't finish a medium or a
+  hard puzzle, in any order.
+- The sheet and the key are drawn from the same puzzle.
 
 For every set that's made:
-- It has one puzzle for each child that was read from the list, in order, with that child's level and
-  number of fields. The sheets and the keys are drawn from the same children, farm names and puzzles.
-- A child who was read with a seed gets the puzzle and the farm name that the seed, level and size
-  make by themselves. Reading the seed, and putting the child's name on the pages, are only tested.
-- No two children have the same farm name, or the same list of outlines for their fields. That's
-  checked as each puzzle is made. A repeat from the set's seed is thrown away, and a list is only
-  refused for a repeat if two of its lines have seeds that make the same map or farm name.
-- A child's seed, level and size make the same puzzle and farm name by themselves. Printing them as
-  options is only tested.
+- Each child has one puzzle, in the list's order, with that child's level and number of fields.
+- A child whose line has a seed gets that seed.
+- Each child's puzzle and farm name come from that child's seed, level and size alone. That a run
+  without `--class` makes the same ones from those options is only tested.
+- The sheets and the keys are drawn from the same children, farm names and puzzles.
 - Neither document is written until every puzzle has been made.
 
-These are checked on every run, and a farm or a puzzle that fails is thrown away. It's proved that
-none gets past the checks:
+These are checked on every run, and it's proved that nothing gets past the checks. A farm or a puzzle
+that fails is thrown away, and another is tried:
 - The farm fits in 180 by 170 mm, and no side is under 5 mm.
-- No corner is within 4 mm of a side that doesn't end there.
-- No sides cross or part at under 36 degrees, and at most four meet at a corner.
+- Each corner is at least 4 mm from any side that doesn't end there.
+- No sides cross. At most four meet at a corner, and they're at least 36 degrees apart.
 - More than half of the fields are blank, the first step needs no pair, and the number of pairs
   suits the level.
+- No two children in a set have the same farm name or exactly the same map. A puzzle that a line chose
+  is never thrown away for this. The list is refused as a repeat only if two of its lines choose the
+  same map or farm name.
 
-The proofs stop at the puzzle that's handed to the drawing code. They say nothing about the SVG, and
-their millimeters are only real ones if it's drawn and printed at full size. Nor do they say that a
-puzzle is ever found.
+The proofs begin once the options and the list have been read, and end before the pages are drawn. So
+they don't say that a line is read rightly, or that a page shows the right fields, names and options.
+Their millimeters are only real ones if a page is drawn and printed at full size. Nor do they say that
+a puzzle is ever found.
 
 ## What's only tested
 - **The pages.** Tests read the SVG back at its printed size, measure its borders, count its answers
@@ -140,8 +139,9 @@ puzzle is ever found.
   inch, and are softer than in the pictures that are tested.
 - **Room for the numbers.** That each field has it is checked on every run, but the check isn't proved.
 - **The farm's shape.** That the fields fit together with no holes or overlaps, that every outline
-  goes clockwise, and which short borders are removed and which lengthened. No check on a run looks
-  for a hole, or for a field inside another.
+  goes clockwise, and which short borders are removed and which lengthened. A common side is only
+  found if both of its fields go clockwise. No check on a run looks for a hole, or for a field inside
+  another.
 - **That a puzzle is found at all.** test/run.sh makes one at every size and level.
 - **The command.** Its files, messages and exit codes, and that the same options give the same puzzle.
   test/outputs.sh checks that the key doesn't replace the sheet or get added to it, by files, links,
