@@ -1,12 +1,11 @@
 # Notes
 
 ## Open questions about the spec
-- **May two lines choose the same map or farm name?** Taken as no, since rule 7 forbids it and rule 10
-  forbids changing either puzzle. The list is refused, so one favorite can't go to two children in a
-  set. Different seeds can share a farm name, and one seed can make the same map at two levels.
-- **What if a line chooses a map or a farm name that the set's seed would give to another child?** The
-  line's seed wins, wherever it is in the list, and the other child gets another puzzle. So a line with
-  a seed that's added at the end can change earlier children's puzzles, though only after such a clash.
+- **Should a teacher be told when a child's puzzle changes for another reason?** Taken as no, since
+  rule 12 names only the children who were moved by a line's seed. A line that's put in or taken out
+  above a child with no seed changes that child's puzzle without a word. And the program doesn't see the
+  earlier set, so if a seed had already moved a child in it, the puzzle that's named isn't the one that
+  the child holds.
 
 ## Rules that must always hold
 1. Fields that share a border never have the same paint. Meeting at a point doesn't count.
@@ -15,7 +14,8 @@
    elimination or by a pair.
 4. I can see whether two fields are neighbors: no border is too short, and no gap too narrow.
 5. Most of the fields are left for me to paint.
-6. I can do the puzzle from a black and white copy, since each paint has its own hatching.
+6. I can do the puzzle from a black and white copy of the printed page, since each paint has its own
+   hatching. Every painted field, box and dab shows it, on sheets and keys, single or in a set.
 7. No two children in a set get the same map or the same farm name.
 8. Each child gets exactly one sheet, of the level and size asked for, and the key with that child's
    name and farm solves it.
@@ -23,6 +23,11 @@
 10. When a set is made, a child whose line has a seed gets that very puzzle, with the child's name on
     its sheet and its key.
 11. A list with no seeds makes the same set as it did before a line could have one.
+12. Every child who's moved by a line's seed is named, with the puzzle that they'd have had, and nobody
+    else is. A child is moved who has no seed, and would get another puzzle if the lines with seeds kept
+    their places but ruled out no map or farm name.
+13. Options and lists that are accepted give the same maps, paints, steps and farm names as they did
+    before moved children were named.
 
 ## Other rules
 ### Settled by the owner
@@ -38,6 +43,9 @@
 - A key doesn't need the pair's picture. It explains its pairs by the fields of its own map.
 - A name's characters are counted as a reader sees them, so a letter and its accents are one. The
   control characters are Unicode's, such as a tab.
+- Two lines that choose one map or farm name are refused.
+- A line's seed wins over a child with no seed, wherever it is.
+- Maps that only resemble each other, as seed 7's do at 30 and 31 fields, count as different.
 
 ### The puzzle and its pages
 - A border of up to 2 mm is shrunk to a point, so its fields stop being neighbors. It's lengthened
@@ -49,6 +57,8 @@
 - Both pages have the farm's name, which comes from the options.
 - Each sheet has its options in a `<desc>`, which isn't printed. No sheet prints its level.
 - The pair tip has a small, true picture that works in black and white.
+- The hatchings are stripes, dots, crosses and waves that nobody takes for borders.
+- Chromium's PDF of a single sheet or key takes under 2 MB, and of a document for forty under 30 MB.
 
 ### Writing them
 These apply to a set's two documents too.
@@ -61,6 +71,7 @@ These apply to a set's two documents too.
 ### A set for a class
 - Tabs and other white space around a part of a line are ignored, as spaces are. Spaces inside a name
   are kept. A line with more than four parts is wrong, even if the last is empty.
+- A line whose name has a semicolon is told so, whatever else is wrong with its parts.
 - If two lines choose the same map or farm name, the later one is wrong, and the message gives both.
   That's only looked for once every line can be read.
 - A name always fits on its sheet and its key. One that might be too wide is fitted to a set width.
