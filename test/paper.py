@@ -2,19 +2,14 @@
 # Has Chromium print the largest set on A4 and Letter, and measures each picture in the PDF.
 import os
 import re
-import shutil
 import subprocess
-import sys
-import zlib
 from pathlib import Path
 
-PAPERS = {"A4": (210, 297), "Letter": (215.9, 279.4)}
-MM_PER_POINT = 25.4 / 72
+from chromium import MM_PER_POINT, command, pages_of
 
-browser = shutil.which("chromium") or shutil.which("chromium-browser")
-if not browser:
-    Path(os.environ["SKIP_FILE"]).write_text("Chromium isn't installed")
-    sys.exit()
+PAPERS = {"A4": (210, 297), "Letter": (215.9, 279.4)}
+
+browser = command("profile")
 
 
 def print_to_pdf(document, paper):
@@ -23,36 +18,10 @@ def print_to_pdf(document, paper):
     sized = Path("sized.html").resolve()
     sized.write_bytes(html.replace(b"<style>", b"<style>@page { size: %s }" % paper.encode()))
 
-    # It opens only this page, so it needs no sandbox, which it can't have when it's run as root.
-    options = ["--headless", "--no-sandbox", "--disable-background-networking"]
-    files = [f"--user-data-dir={os.getcwd()}/profile", "--print-to-pdf=out.pdf", sized.as_uri()]
     Path("out.pdf").unlink(missing_ok=True)
-    subprocess.run([browser, *options, *files], check=True, timeout=120, capture_output=True)
+    files = ["--print-to-pdf=out.pdf", sized.as_uri()]
+    subprocess.run([*browser, *files], check=True, timeout=120, capture_output=True)
     return Path("out.pdf").read_bytes()
-
-
-# Yields where the white ground of each picture is, as its left, bottom, width and height in mm.
-def pictures_on(page):
-    transforms, numbers = [(1, 1, 0, 0)], []
-    for word in page.split():
-        x_scale, y_scale, x, y = transforms[-1]
-        if word == b"q":
-            transforms.append(transforms[-1])
-        elif word == b"Q":
-            transforms.pop()
-        elif word == b"cm":
-            a, _, _, d, e, f = map(float, numbers[-6:])
-            transforms[-1] = (x_scale * a, y_scale * d, x + x_scale * e, y + y_scale * f)
-        elif word == b"re" and numbers[-4:-1] == [b"0", b"0", b"1900"]:
-            height = -y_scale * float(numbers[-1])
-            yield [length * MM_PER_POINT for length in (x, y - height, x_scale * 1900, height)]
-        numbers.append(word)
-
-
-def pages_of(pdf):
-    for number in re.findall(rb"/Contents (\d+) 0 R", pdf):
-        stream = re.search(rb"\n%s 0 obj.*?stream\n(.*?)endstream" % number, pdf, re.DOTALL)
-        yield list(pictures_on(zlib.decompress(stream[1])))
 
 
 def check(document, picture_height, pictures_per_page):

@@ -1,20 +1,23 @@
-// Runs in the browser for print.sh. It makes a black and white copy of each page, and looks at it as
-// a child would. Lengths are in tenths of a millimeter on paper, and so are the copy's pixels.
+// Runs in the browser for print.sh and copies.py. It makes a black and white copy of each page, and
+// looks at it as a child would. Lengths are in tenths of a millimeter on paper.
 const perCssPixel = 254 / 96;
 const hatchings = { red: "stripes", yellow: "dots", green: "crosses", blue: "waves" };
 
-// Returns a function that says whether the copy is black at a point.
-function photocopy(image, height) {
-  const width = 1900;
-  const canvas = Object.assign(document.createElement("canvas"), { width, height });
-  const context = canvas.getContext("2d");
+// Returns a function that gives the gray of a pixel, from 0 to 255.
+function graysOf(image, width, height) {
+  const context = new OffscreenCanvas(width, height).getContext("2d");
   context.drawImage(image, 0, 0, width, height);
   const pixels = context.getImageData(0, 0, width, height).data;
   return (x, y) => {
     const at = 4 * (Math.floor(y) * width + Math.floor(x));
-    const gray = 0.299 * pixels[at] + 0.587 * pixels[at + 1] + 0.114 * pixels[at + 2];
-    return pixels[at + 3] === 255 && gray < 128;
+    if (pixels[at + 3] !== 255) return 255;
+    return (299 * pixels[at] + 587 * pixels[at + 1] + 114 * pixels[at + 2]) / 1000;
   };
+}
+
+// Returns a function that says whether the copy is black at a point.
+function photocopy(grayAt) {
+  return (x, y) => grayAt(x, y) < 128;
 }
 
 // Returns the width and height of the largest black mark in a square around the center.
@@ -137,17 +140,40 @@ function* faultsOfWords(svg) {
   }
 }
 
+function* faultsOfCopy(svg, isBlack, isKey) {
+  yield* faultsOfFields(svg, isBlack, isKey);
+  yield* faultsOfDabs(svg, isBlack);
+}
+
+// `png` shows a page of Letter paper at 300%, on the dark ground of Chromium's PDF viewer. Each of
+// `places` gives one of this document's pictures by its number, and where it is on that page.
+async function faultsOfPrintedPage(png, places) {
+  const image = await createImageBitmap(new Blob([Uint8Array.from(atob(png), c => c.charCodeAt())]));
+  const grayAt = graysOf(image, image.width, image.height);
+  const whiteRun = (length, f) => Array.from({ length }, (_, at) => at).filter(at => f(at) === 255);
+  const across = whiteRun(image.width, x => grayAt(x, 40));
+  const down = whiteRun(image.height, y => grayAt(across[0] + 20, y));
+  if (across.length !== 8.5 * 288 || down.length !== 11 * 288) return ["it isn't shown at 300%"];
+
+  return places.flatMap(({ picture, left, top }) => {
+    const svg = document.querySelectorAll("svg")[picture];
+    const pixel = length => length * 288 / 254;
+    const isBlack = photocopy((x, y) => grayAt(across[0] + pixel(left + x), down[0] + pixel(top + y)));
+    return [...faultsOfCopy(svg, isBlack, svg.querySelector("title").textContent.startsWith("Key"))];
+  });
+}
+
+// This is for print.sh, whose pages are drawn on the screen and not printed.
 window.onload = () => {
   const pages = Array.from(document.querySelectorAll("div"));
   const faults = pages.flatMap(({ title, children: [svg, image] }) => {
     const isKey = title.startsWith("key");
     const height = title.startsWith("key of a set") ? 1250 : 2500;
-    const isBlack = photocopy(image, height);
+    const isBlack = photocopy(graysOf(image, 1900, height));
     const found = [
       ...faultsOfLayout(svg, height),
       ...faultsOfWords(svg),
-      ...faultsOfFields(svg, isBlack, isKey),
-      ...faultsOfDabs(svg, isBlack),
+      ...faultsOfCopy(svg, isBlack, isKey),
     ];
     return found.map(fault => `${title}: ${fault}`);
   });

@@ -1,0 +1,77 @@
+#!/usr/bin/env python3
+# Has Chromium print the built program's pages as PDFs and show them at 300%, and checks a black and
+# white copy of that by print.js. A page can look right on the screen, and lose detail as it's printed.
+import json
+import os
+import subprocess
+import sys
+import time
+from pathlib import Path
+
+from chromium import Browser, pages_of
+
+CHECKS = (Path(__file__).parent / "print.js").read_text()
+PATIENCE = 20  # in seconds
+
+
+def faults_of_page(file, number, pictures_per_page):
+    pdf = printer.print_to_pdf(file, pages=str(number + 1))
+    [pictures] = pages_of(pdf)
+    assert pictures
+    first = number * pictures_per_page
+    places = [
+        {"picture": first + at, "left": 10 * left, "top": 10 * (279.4 - bottom - height)}
+        for at, (left, bottom, _, height) in enumerate(pictures)
+    ]
+
+    Path("page.pdf").write_bytes(pdf)
+    viewer.open("about:blank")
+    viewer.open(Path("page.pdf").resolve().as_uri() + "#zoom=300&toolbar=0")
+    printer.run(CHECKS)
+
+    # The viewer doesn't say when it has finished, so faults only count once the picture stays put.
+    seen, deadline = None, time.monotonic() + PATIENCE
+    while time.monotonic() < deadline:
+        png = viewer.call("Page.captureScreenshot", optimizeForSpeed=True)["data"]
+        if png != seen:
+            faults = printer.run(f"faultsOfPrintedPage({json.dumps(png)}, {json.dumps(places)})")
+            if not faults:
+                break
+            seen, deadline = png, time.monotonic() + PATIENCE
+        time.sleep(0.2)
+
+    return [f"{file}, page {number + 1}: {fault}" for fault in faults]
+
+
+def run(options):
+    subprocess.run([os.environ["PROGRAM"], *options.split()], check=True, stderr=subprocess.DEVNULL)
+
+
+def faults_of_single(options):
+    run(f"{options} --out sheet.svg --key key.svg")
+    return faults_of_page("sheet.svg", 0, 1) + faults_of_page("key.svg", 0, 1)
+
+
+def faults_of_set(lines):
+    Path("class.txt").write_text("\n".join(lines))
+    run("--class class.txt --seed 1 --out sheets.html --key keys.html")
+    pages = [("sheets.html", at, 1) for at in range(len(lines))]
+    pages += [("keys.html", at, 2) for at in range((len(lines) + 1) // 2)]
+    return [fault for page in pages for fault in faults_of_page(*page)]
+
+
+def report(case, faults):
+    print(f"{case}: {len(faults)} faults", *faults[:10], sep="\n  ")
+    return len(faults)
+
+
+SETS = [["Ada, easy, 80, 147"]]
+SINGLES = ["--seed 5 --fields 80 --level hard"]
+
+with Browser("printer") as printer, Browser("viewer") as viewer:
+    screen = {"width": 2600, "height": 3300, "deviceScaleFactor": 1, "mobile": False}
+    viewer.call("Emulation.setDeviceMetricsOverride", **screen)
+    counts = [report(lines, faults_of_set(lines)) for lines in SETS]
+    counts += [report(options, faults_of_single(options)) for options in SINGLES]
+
+sys.exit(any(counts))
