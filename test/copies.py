@@ -65,8 +65,16 @@ def report(case, faults):
     return len(faults)
 
 
-SETS = [["Ada, easy, 80, 147"]]
-SINGLES = ["--seed 5 --fields 80 --level hard"]
+# These have the smallest fields and the largest, both tips, and keys on both halves of a page.
+SETS = [
+    ["Ada, easy, 80, 147"],
+    ["Ada, easy, 80, 550406732934", "Ben, hard, 80", "Chloe, medium, 30", "Dev, easy, 15"],
+]
+SINGLES = [
+    "--seed 5 --fields 80 --level hard",
+    "--seed 1 --fields 30 --level medium",
+    "--seed 1 --fields 15 --level easy",
+]
 
 with Browser("printer") as printer, Browser("viewer") as viewer:
     screen = {"width": 2600, "height": 3300, "deviceScaleFactor": 1, "mobile": False}

@@ -100,6 +100,90 @@ function* faultsOfDabs(svg, isBlack) {
   }
 }
 
+// Returns the points of a shape where its paint should show: those that are clear of its border, and
+// of any number's plate. Each is x + 10000 * y.
+function clearPointsOf(shape) {
+  const box = shape.getBBox();
+  const from = onPaper(new DOMPoint(box.x, box.y), shape);
+  const to = onPaper(new DOMPoint(box.x + box.width, box.y + box.height), shape);
+  const [left, top] = [Math.floor(from.x), Math.floor(from.y)];
+  const [width, height] = [Math.ceil(to.x) - left, Math.ceil(to.y) - top];
+  const context = new OffscreenCanvas(width, height).getContext("2d");
+  context.setTransform(new DOMMatrix().translate(-left, -top).scale(perCssPixel).multiply(shape.getCTM()));
+  context.lineJoin = "round";
+  context.fill(outlineOf(shape));
+
+  context.globalCompositeOperation = "destination-out";
+  const plates = shape.closest("#farm")?.querySelectorAll(":scope > :is(circle, rect)") ?? [];
+  for (const inked of [shape, ...plates]) {
+    context.lineWidth = Number(inked.getAttribute("stroke-width")) + 5;
+    context.stroke(outlineOf(inked));
+    if (inked !== shape) context.fill(outlineOf(inked));
+  }
+
+  const pixels = context.getImageData(0, 0, width, height).data, points = new Set();
+  for (let at = 0; at < width * height; at++) {
+    if (pixels[4 * at + 3] > 127) points.add(left + at % width + 10000 * (top + Math.floor(at / width)));
+  }
+  return points;
+}
+
+function outlineOf(shape) {
+  if (shape.tagName === "polygon") return new Path2D(`M${shape.getAttribute("points")}z`);
+  const { x, y, width, height } = shape.getBBox(), outline = new Path2D();
+  outline.roundRect(x, y, width, height, shape.tagName === "circle" ? width / 2 : 0);
+  return outline;
+}
+
+const pointsAround = point => [point - 1, point + 1, point - 10000, point + 10000];
+
+// Yields each set of black points that touch.
+function* marksAmong(black) {
+  const unseen = new Set(black);
+  for (const start of unseen) {
+    unseen.delete(start);
+    const mark = [start];
+    for (const point of mark) mark.push(...pointsAround(point).filter(next => unseen.delete(next)));
+    yield mark;
+  }
+}
+
+// Says which hatching a mark is plainly part of. One that's cut off may be too small to tell.
+function kindOf(mark, isCut) {
+  const spread = f => new Set(mark.map(point => f(point % 10000, Math.floor(point / 10000)))).size;
+  const [width, height, slant] = [spread((x, y) => x), spread((x, y) => y), spread((x, y) => x + y)];
+  const both = (low, high) => [width, height].every(size => low <= size && size <= high);
+  const solidity = mark.length / (width * height);
+  if (both(22, Infinity) && slant <= 9) return "stripes";
+  if (width >= 28 && 8 <= height && height <= 20 && solidity < 0.6) return "waves";
+  if (isCut) return null;
+  if (both(4, 10) && solidity > 0.65) return "dots";
+  if (both(12, 24) && solidity < 0.55 && slant > 9) return "crosses";
+  return "smudges";
+}
+
+// Every painted shape has to show its own hatching and no other marks, with no bare patch. This looks
+// at the whole shape, so it also serves for a key's fields, whose middles are under their numbers.
+function* faultsOfHatchings(svg, isBlack) {
+  for (const [at, shape] of svg.querySelectorAll("polygon, #pair circle").entries()) {
+    const meant = hatchingOf(shape);
+    if (meant === "blank") continue;
+
+    const clear = clearPointsOf(shape);
+    const black = [...clear].filter(point => isBlack(point % 10000 + 0.5, Math.floor(point / 10000) + 0.5));
+    const isCut = mark => mark.some(point => pointsAround(point).some(next => !clear.has(next)));
+    const kinds = new Set(Array.from(marksAmong(black), mark => kindOf(mark, isCut(mark))));
+    const seen = [...kinds].filter(kind => kind).sort().join(" and ") || "nothing clear";
+    if (seen !== meant) yield `shape ${at} should have only ${meant}, and has ${seen}`;
+
+    // Any square of 3.2 mm has some ink.
+    const squareOf = point => Math.floor(point % 10000 / 32) + 10000 * Math.floor(point / 320000);
+    const inked = new Set(black.map(squareOf));
+    const bare = Map.groupBy([...clear].filter(point => !inked.has(squareOf(point))), squareOf);
+    if (bare.values().some(points => points.length === 32 * 32)) yield `shape ${at} has a bare patch`;
+  }
+}
+
 function* faultsOfLayout(svg, height) {
   const paper = svg.getBoundingClientRect();
   const size = [paper.width, paper.height].map(length => Math.round(length * perCssPixel));
@@ -143,6 +227,7 @@ function* faultsOfWords(svg) {
 function* faultsOfCopy(svg, isBlack, isKey) {
   yield* faultsOfFields(svg, isBlack, isKey);
   yield* faultsOfDabs(svg, isBlack);
+  yield* faultsOfHatchings(svg, isBlack);
 }
 
 // `png` shows a page of Letter paper at 300%, on the dark ground of Chromium's PDF viewer. Each of
