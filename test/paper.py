@@ -1,5 +1,6 @@
 #!/usr/bin/env python3
-# Has Chromium print the largest set on A4 and Letter, and measures each picture in the PDF.
+# Has Chromium print the largest set on A4 and Letter, and measures each picture in the PDF. It
+# also weighs the print jobs, of those and of single pages.
 import os
 import re
 import subprocess
@@ -12,21 +13,24 @@ PAPERS = {"A4": (210, 297), "Letter": (215.9, 279.4)}
 browser = command("profile")
 
 
-def print_to_pdf(document, paper):
-    # The command line has no option for the paper, so a copy of the document asks for it.
-    html = Path(document).read_bytes()
-    sized = Path("sized.html").resolve()
-    sized.write_bytes(html.replace(b"<style>", b"<style>@page { size: %s }" % paper.encode()))
-
+def print_to_pdf(file):
     Path("out.pdf").unlink(missing_ok=True)
-    files = ["--print-to-pdf=out.pdf", sized.as_uri()]
+    files = ["--print-to-pdf=out.pdf", Path(file).resolve().as_uri()]
     subprocess.run([*browser, *files], check=True, timeout=120, capture_output=True)
     return Path("out.pdf").read_bytes()
 
 
+def print_on(paper, document):
+    # The command line has no option for the paper, so a copy of the document asks for it.
+    html = Path(document).read_bytes()
+    sized = html.replace(b"<style>", b"<style>@page { size: %s }" % paper.encode())
+    Path("sized.html").write_bytes(sized)
+    return print_to_pdf("sized.html")
+
+
 def check(document, picture_height, pictures_per_page):
     for paper, (paper_width, paper_height) in PAPERS.items():
-        pdf = print_to_pdf(document, paper)
+        pdf = print_on(paper, document)
         print(f"{document} on {paper} takes {len(pdf):,} bytes")
         width, height = re.search(rb"/MediaBox \[0 0 (\S+) (\S+)\]", pdf).groups()
         assert abs(float(width) * MM_PER_POINT - paper_width) < 0.5
@@ -44,12 +48,24 @@ def check(document, picture_height, pictures_per_page):
         assert len(pdf) < 30_000_000
 
 
-def make_set(count):
-    Path("class.txt").write_text(("W" * 40 + ", hard, 80\n") * count)
-    options = "--class class.txt --seed 1 --out sheets.html --key keys.html"
+def run(options):
     subprocess.run([os.environ["PROGRAM"], *options.split()], check=True, capture_output=True)
 
 
+def check_single(options):
+    run(f"{options} --out sheet.svg --key key.svg")
+    for page in ["sheet.svg", "key.svg"]:
+        pdf = print_to_pdf(page)
+        print(f"{page} of {options} takes {len(pdf):,} bytes")
+        assert len(pdf) < 2_000_000
+
+
+def make_set(count):
+    Path("class.txt").write_text(("W" * 40 + ", hard, 80\n") * count)
+    run("--class class.txt --seed 1 --out sheets.html --key keys.html")
+
+
+check_single("--seed 1 --fields 80")
 make_set(40)
 check("sheets.html", 250, [1] * 40)
 check("keys.html", 125, [2] * 20)
