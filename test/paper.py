@@ -28,6 +28,14 @@ def print_on(paper, document):
     return print_to_pdf("sized.html")
 
 
+# What a browser can't put in a PDF as lines and letters, it prints as an image. That's large, and may
+# have only 72 dots to the inch.
+def check_job(pdf, most_bytes):
+    images = len(re.findall(rb"/Subtype ?/Image", pdf))
+    assert images == 0, f"it has {images} images"
+    assert len(pdf) < most_bytes
+
+
 def check(document, picture_height, pictures_per_page):
     for paper, (paper_width, paper_height) in PAPERS.items():
         pdf = print_on(paper, document)
@@ -44,8 +52,7 @@ def check(document, picture_height, pictures_per_page):
             assert 6 < left < paper_width - width - 6, left
             assert 6 < bottom < paper_height - height - 6, bottom
 
-        # It would be hundreds of megabytes if each field's hatching covered the whole picture.
-        assert len(pdf) < 30_000_000
+        check_job(pdf, 30_000_000)
 
 
 def run(options):
@@ -57,7 +64,7 @@ def check_single(options):
     for page in ["sheet.svg", "key.svg"]:
         pdf = print_to_pdf(page)
         print(f"{page} of {options} takes {len(pdf):,} bytes")
-        assert len(pdf) < 2_000_000
+        check_job(pdf, 2_000_000)
 
 
 def make_set(count):
@@ -65,7 +72,8 @@ def make_set(count):
     run("--class class.txt --seed 1 --out sheets.html --key keys.html")
 
 
-check_single("--seed 1 --fields 80")
+for fields, level in [(15, "easy"), (30, "hard"), (80, "medium")]:
+    check_single(f"--seed 1 --fields {fields} --level {level}")
 make_set(40)
 check("sheets.html", 250, [1] * 40)
 check("keys.html", 125, [2] * 20)
