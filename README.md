@@ -132,11 +132,13 @@ a puzzle is ever found.
 - **A set's seeds.** That sets from different seeds differ, that adding children with no seed changes
   nothing for the others, and that a list with no seeds still makes the sets that were recorded before
   a line could have one. test/seeds.sh hands out the largest set again by its lines' seeds.
-- **A black and white copy.** Tests check that each hatching is dark on a light ground.
-  test/print.sh has Chromium draw a few pages, turns them black and white, and finds each border,
-  and each paint by the shape of its hatching. It's skipped where there's no Chromium. Nothing has
-  been tried on a real printer or copier. In Chromium's PDFs, the hatchings have only 72 dots to the
-  inch, and are softer than in the pictures that are tested.
+- **A black and white copy.** test/copies.py has Chromium print sheets and keys, single and in a set,
+  as PDFs on Letter, and show them at 300%. It copies that so that a gray under 128 is black and the
+  rest white. Then it finds each border, and in each painted field, box and dab, its own hatching and
+  no other. test/print.sh does the same for pages on the screen. Both are skipped where there's no
+  Chromium. Nothing has been tried on a real printer or copier.
+- **The size of a print job.** test/paper.py checks that Chromium's PDF of a single sheet or key is
+  under 2 MB, and of a document for forty children under 30 MB. The largest take about 0.2 and 5 MB.
 - **Room for the numbers.** That each field has it is checked on every run, but the check isn't proved.
 - **The farm's shape.** That the fields fit together with no holes or overlaps, that every outline
   goes clockwise, and which short borders are removed and which lengthened. A common side is only

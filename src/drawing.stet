@@ -1,17 +1,18 @@
 // The parts that the sheet and the key have in common. Lengths are in tenths of a millimeter.
+import fnv
 import markup
 import ./farm { Farm }
 import ./name_tag
 import ./paints { Paint }
-import ./shapes { Polygon, mm }
+import ./shapes { Point, Polygon, mm }
 
 // Each paint has a hatching that survives a photocopier, and that a child can draw with a pencil.
-// The strokes are thin, so that nobody takes one for a border.
-table Look | color: Str | ink: Str  | hatching: Str | strokes: Str {
-  red      | "#f58f84"  | "#9c1f1a" | "stripes"     | "M-8 8L8 -8M0 32L32 0M24 40L40 24"
-  yellow   | "#ffe680"  | "#8a6400" | "dots"        | "M7 8a1.5 1.5 0 1 0 0 -.1M23 24a1.5 1.5 0 1 0 0 -.1"
-  green    | "#a5d98b"  | "#2b6b24" | "crosses"     | "M16 8V24M8 16H24"
-  blue     | "#9ccbf5"  | "#17549c" | "waves"       | "M-16 16q8 12 16 0t16 0t16 0t16 0"
+// Its lines are thin, so that nobody takes one for a border. A dot is one touch of a wider pen.
+table Look | color: Str | ink: Str  | pen: Int | hatching: Str {
+  red      | "#f58f84"  | "#9c1f1a" | 4        | "stripes"
+  yellow   | "#ffe680"  | "#6e5000" | 9        | "dots"
+  green    | "#a5d98b"  | "#1c5216" | 4        | "crosses"
+  blue     | "#9ccbf5"  | "#17549c" | 4        | "waves"
 }
 
 table look_of(paint: Paint) -> Look {
@@ -21,26 +22,54 @@ table look_of(paint: Paint) -> Look {
   :blue   => :blue
 }
 
-fn pattern(paint: Paint, transform: Text?) -> Html {
+const tile = 32
+
+// One square of a hatching, whose top left corner is at `x` and `y`.
+fn strokes(paint: Paint, x: Int, y: Int) -> Text {
+  match paint {
+    :red => "M{x} {y + 32}l32 -32"
+    :yellow => "M{x + 8} {y + 8}h.5M{x + 24} {y + 24}h.5"
+    :green => "M{x + 16} {y + 9}v14M{x + 9} {y + 16}h14"
+    :blue => "M{x} {y + 16}q8 -12 16 0t16 0"
+  }
+}
+
+// A path that covers `area` with squares of a hatching, four of which meet at `origin`.
+//
+// Each stroke is written out, because Chromium prints a <pattern> as an image with 72 dots to the
+// inch. That's too blurred to copy, and can take megabytes.
+fn hatch(paint: Paint, area: Polygon, origin: Point) -> Text {
+  (from, to) = area.bounds()
+  left = from.x - (from.x - origin.x).floor_mod(tile)
+  top = from.y - (from.y - origin.y).floor_mod(tile)
+  var path = ""
+  for y in top..to.y by tile {
+    for x in left..to.x by tile { path.add(strokes(paint, x, y)) }
+  }
+
+  path
+}
+
+// `outline` and `hatching` are paths.
+fn paint_inside(outline: Str, paint: Paint, hatching: Str) -> Html {
+  // A document's pictures share their ids, so a clip is named by its outline.
+  id = fnv.hash_64(outline)
   look = look_of(paint)
   """
-    <pattern id="{paint.name}" width="32" height="32" patternUnits="userSpaceOnUse" patternTransform="{transform}">
-    <rect width="32" height="32" fill="{look.color}"/>
-    <path d="{look.strokes}" fill="none" stroke="{look.ink}" stroke-width="3.5" stroke-linecap="round"/>
-    </pattern>
+    <g class='{paint.name}'>
+    <clipPath id='inside{id}'><path d='{outline}'/></clipPath>
+    <path d='{outline}' fill='{look.color}'/>
+    <path d='{hatching}' clip-path='url(#inside{id})' fill='none' stroke='{look.ink}' stroke-width='{look.pen}' stroke-linecap='round'/></g>
 
     """
 }
 
-// A picture that's 190 mm wide, and brings its own hatchings.
-fn picture(title: Str, height_in_mm: Int, body: [Html], hatching_transform: Text? = none) -> Html {
-  patterns = Paint.all.map(paint => pattern(paint, hatching_transform))
+// A picture that's 190 mm wide.
+fn picture(title: Str, height_in_mm: Int, body: [Html]) -> Html {
   height = height_in_mm * mm
   """
     <svg xmlns="http://www.w3.org/2000/svg" width="190mm" height="{height_in_mm}mm" viewBox="0 0 1900 {height}" font-family="Verdana, 'DejaVu Sans', sans-serif" fill="#26301f">
     <title>{title}</title>
-    <defs>
-    {patterns}</defs>
     <rect width="1900" height="{height}" fill="white"/>
     {Html.join(body)}</svg>
 
@@ -64,11 +93,7 @@ pub fn page_for(child: Str, title: Str, subtitle: Str, body: [Html]) -> Html {
 // 6.5 points.
 const shrink = 0.65
 
-// Its hatchings are enlarged, so that they come out at their usual size. A browser may print them
-// at only 72 dots to the inch, where smaller crosses would blur into dots.
-pub fn half_page(title: Str, body: [Html]) -> Html {
-  picture(title, page_height_in_mm / 2, body, "scale({(1.0 / shrink).to_fixed(4)})")
-}
+pub fn half_page(title: Str, body: [Html]) -> Html { picture(title, page_height_in_mm / 2, body) }
 
 fn heading(title: Str, title_y: Int, subtitle: Str, subtitle_y: Int) -> Html {
   """
@@ -80,9 +105,6 @@ fn heading(title: Str, title_y: Int, subtitle: Str, subtitle_y: Int) -> Html {
 
 // An HTML file that prints each of `pages` on a piece of paper. Its margins leave a little more
 // than 190 by 250 mm of both A4 and Letter, so that no page is shrunk or runs over.
-//
-// The clip hides nothing. Without it, Chromium prints each painted shape's hatching as an image of
-// the whole page, and a class's print job takes hundreds of megabytes.
 pub fn document(title: Str, pages: [Html]) -> Text {
   sections = pages.map(section)
   html: Html = """
@@ -96,7 +118,6 @@ pub fn document(title: Str, pages: [Html]) -> Text {
     body \{ margin: 0 }
     svg \{ display: block; margin: 0 auto }
     svg + svg \{ border-top: 0.2mm dashed #26301f }
-    polygon, circle \{ clip-path: inset(-10px) }
     section + section \{ break-before: page }
     </style>
     </head>
@@ -117,8 +138,25 @@ pub fn words(x: Int, y: Int, size: Int, text: Str) -> Html {
 
 pub fn field(shape: Polygon, paint: Paint?) -> Html {
   points = shape.corners.map(corner => "{corner.x},{corner.y}").join(" ")
-  fill = if paint is some(given) { "url(#{given.name})" } else { "white" }
-  "<polygon points='{points}' fill='{fill}' stroke='#26301f' stroke-width='8' stroke-linejoin='round'/>\n"
+  fill = if paint is none { "white" } else { "none" }
+  border: Html = "<polygon points='{points}' fill='{fill}' stroke='#26301f' stroke-width='8' stroke-linejoin='round'/>\n"
+  given = paint else return border
+
+  // A key's number hides the four squares in the middle and little else, so even a small field has
+  // whole marks around it.
+  hatching = hatch(given, shape, shape.center())
+  Html.join([paint_inside("M{points}z", given, hatching), border])
+}
+
+// It's round, so that nobody takes it for a field. `x` and `y` are its middle.
+pub fn dab(x: Int, y: Int, paint: Paint) -> Html {
+  outline = "M{x - 28} {y}a28 28 0 0 0 56 0a28 28 0 0 0 -56 0z"
+
+  // It only has room for one whole square, so that goes in the middle.
+  area = Polygon.rectangle(x - 28, y - 28, x + 28, y + 28)
+  hatching = hatch(paint, area, Point { x: x - tile / 2, y: y - tile / 2 })
+  rim: Html = "<circle cx='{x}' cy='{y}' r='28' fill='none' stroke='#26301f' stroke-width='2'/>\n"
+  Html.join([paint_inside(outline, paint, hatching), rim])
 }
 
 pub fn box(left: Int, top: Int, width: Int, height: Int, paint: Paint?) -> Html {

@@ -103,7 +103,14 @@ fn check_half_page(half: Str, entry: Entry) {
   expect lines.remove(2) == entry.child.name
   expect lines.join(" ") == reader.texts(full).join(" ")
   expect reader.boxes(half).map(swatch => swatch.paint) == [:red, :yellow, :green, :blue]
-  expect Paint.all.all(paint => reader.hatching(half, paint) == reader.hatching(full, paint))
+  for paint in Paint.all {
+    usual = reader.hatching(full, paint)
+    expect reader.hatching(half, paint) == reader.Hatching {
+      ..usual,
+      tile: 0.65 * usual.tile,
+      stroke_width: 0.65 * usual.stroke_width,
+    }
+  }
 }
 
 test "a set's keys go two to a page, in the list's order" {
@@ -113,6 +120,15 @@ test "a set's keys go two to a page, in the list's order" {
   pages = documents.pages(draw_set(set))
   expect pages.map(page => page.size) == List.filled(count / 2, 2) + List.filled(count % 2, 1)
   for at, entry in set.entries { check_half_page(pages[at / 2][at % 2], entry) }
+}
+
+// A browser takes the first clip with an id, whichever picture it's in.
+test "clips that share an id in a document have the same outline" {
+  set = class_set.make(7, roster.parse("Ada\nBen\nChloe\nDev", :medium, 80))
+  document = if each(true, false) { draw_set(set) } else { sheet.draw_set(set) }
+  clips =
+    Set.of(document.lines().filter(line => line.starts_with("<clipPath")).map(line => Text(line)))
+  expect clips.size > 80 and Set.of(clips.map(clip => Text(clip.cut('>').0))).size == clips.size
 }
 
 test "the longest key fits on half a page, with nothing in the way of anything else" {

@@ -8,18 +8,37 @@ import ./svg { Element, number }
 
 // Returns the page's root, which is 190 by 250 mm of white paper, or half that for a set's key.
 fn page(source: Str) -> Element {
-  root = svg.parse(source)
+  root = with_paint_inside(svg.parse(source))
   expect root.get("xmlns") == "http://www.w3.org/2000/svg"
   height = root.get("height").trim_suffix("mm")
   expect root.get("width") == "190mm" and root.get("height")[..] is "250mm" | "125mm"
   expect root.get("viewBox") == "0 0 1900 {height}0"
 
   // Nothing is drawn before the paper, where it would be covered.
-  expect root.children[..3].map(child => child.name) == ["title", "defs", "rect"]
+  expect root.children[..2].map(child => child.name) == ["title", "rect"]
   expect root.only("rect").attributes
     == Map.of_pairs([("width", "1900"), ("height", "{height}0"), ("fill", "white")])
-  expect root.children[3..].all(child => child.name is "desc" | "text" | "g" | "polygon")
+  expect root.children[2..].all(child => child.name is "desc" | "text" | "g" | "polygon")
   root
+}
+
+// A shape's paint is a group that's drawn just before it. This makes it the shape's only child.
+fn with_paint_inside(take element: Element) -> Element {
+  var parent = element, paint: Element? = none
+  for child in take replace(edit parent.children, []) {
+    if child.attributes.has("class") {
+      expect child.name == "g" and child.attributes.size == 1 and paint is none
+      paint = child
+    } else if paint.take() is some(group) {
+      expect child.name is "polygon" | "circle" and child.children.is_empty()
+      parent.children.push(Element { ..child, children: [group] })
+    } else {
+      parent.children.push(with_paint_inside(child))
+    }
+  }
+
+  expect paint is none
+  parent
 }
 
 pub fn is_half_page(source: Str) -> Bool { is_half(page(source)) }
@@ -77,11 +96,24 @@ fn patch(polygon: Element, place: Place) -> Patch {
   Patch { corners, paint: paint_of(polygon) }
 }
 
+// Fails the test unless the paint's ground and its hatching fill just this shape.
 fn paint_of(shape: Element) -> Paint? {
-  fill = shape.get("fill")
-  paint = Paint.all.filter(paint => fill == "url(#{paint.name})").first()
-  expect paint is not none or fill == "white"
-  paint
+  expect shape.get("fill") == if shape.children.is_empty() { "white" } else { "none" }
+  group = try shape.children.first()
+  [clip, ground, strokes] = group.children else panic("a paint isn't strokes on a ground")
+  expect clip.name == "clipPath" and clip.children.size == 1
+  expect clip.only("path").attributes == Map.of_pairs([("d", outline_of(shape))])
+  expect ground.name == "path" and ground.attributes.size == 2
+  expect ground.get("d") == outline_of(shape)
+  expect strokes.name == "path" and strokes.get("fill") == "none"
+  expect strokes.get("clip-path") == "url(#{clip.get("id")})"
+  Paint.from_name(group.get("class")) else panic("{group.get("class")} isn't a paint")
+}
+
+fn outline_of(shape: Element) -> Text {
+  if shape.name == "polygon" { return "M{shape.get("points")}z" }
+  (x, y, r) = (shape.number("cx"), shape.number("cy"), shape.number("r"))
+  "M{x - r} {y}a{r} {r} 0 0 0 {2.0 * r} 0a{r} {r} 0 0 0 {-2.0 * r} 0z"
 }
 
 // The farm's fields.
@@ -144,32 +176,56 @@ pub fn caption(source: Str, box: Patch) -> List<Text> {
 // What a paint looks like: strokes of ink on a ground, in a tile that's repeated.
 pub data Hatching { tile: F64, ground: Text, ink: Text, stroke_width: F64, strokes: Text }
 
+// Fails the test unless the paint is on the page, and looks the same wherever it is.
 pub fn hatching(source: Str, paint: Paint) -> Hatching {
-  [pattern] = page(source)
-      .only("defs")
-      .all("pattern")
-      .filter(found => found.get("id") == paint.name)
-    else panic("{paint.name} should have one pattern")
-  [ground, strokes] = pattern.children else panic("{paint.name} isn't strokes on a ground")
-  expect ground.name == "rect" and strokes.name == "path" and strokes.get("fill") == "none"
-
-  // It's enlarged by as much as the farm is shrunk, so its lengths are those on paper.
   root = page(source)
-  transform = pattern.attributes.get("patternTransform") else "scale(1)"
-  enlarged = number(transform.trim_prefix("scale(").trim_suffix(")"))
-  expect (enlarged * place_of(root, farm_group(root)).scale - 1.0).abs() < 0.001
+  var found = List<Hatching>()
+  for parent in [copy root] + root.all("g") {
+    scale = if parent.name == "g" { place_of(root, parent).scale } else { 1.0 }
+    for shape in parent.children {
+      is_painted = shape.name is "polygon" | "circle" and not shape.children.is_empty()
+      if is_painted and paint_of(shape) == paint { found.push_unique(hatching_of(shape, scale)) }
+    }
+  }
 
-  tile = pattern.get("width")
-  expect pattern.get("patternUnits") == "userSpaceOnUse" and pattern.get("height") == tile
-  expect ground.attributes.size == 3
-    and ground.get("width") == tile
-    and ground.get("height") == tile
+  [only] = found else panic("{paint.name} should have one look, and has {found.size}")
+  only
+}
+
+// Where the pen is put down, and what it then draws.
+data Stroke { x: F64, y: F64, moves: Text }
+
+fn stroke(words: Str) -> Stroke {
+  end = words.bytes.find_where(byte => byte.is_letter()) else panic("{words} draws nothing")
+  (x, some(y)) = words[..end].cut(' ') else panic("{words} doesn't start at a point")
+  Stroke { x: number(x), y: number(y), moves: words[end..] }
+}
+
+fn hatching_of(shape: Element, scale: F64) -> Hatching {
+  [_, ground, path] = shape.children[0].children else panic("paint_of has counted them")
+  strokes = path.get("d").trim_prefix("M").split('M').map(stroke)
+  first = strokes[0]
+
+  // The second tile begins where the first stroke is drawn again.
+  per_tile = 1
+    + (strokes[1..].find_where(next => next.y == first.y and next.moves == first.moves)
+      else panic("a hatching should repeat"))
+  tile = strokes[per_tile].x - first.x
+
+  // The hatching reaches into every corner.
+  if shape.name == "polygon" {
+    for (x, y) in patch(shape, Place {}).corners {
+      expect strokes.any(near => (near.x - x).abs() <= tile and (near.y - y).abs() <= tile)
+    }
+  }
+
+  expect path.get("stroke-linecap") == "round"
   Hatching {
-    tile: number(tile),
+    tile: scale * tile,
     ground: ground.get("fill"),
-    ink: strokes.get("stroke"),
-    stroke_width: strokes.number("stroke-width"),
-    strokes: strokes.get("d"),
+    ink: path.get("stroke"),
+    stroke_width: scale * path.number("stroke-width"),
+    strokes: strokes[..per_tile].map(at => "{at.x - first.x} {at.y - first.y}{at.moves}").join(" "),
   }
 }
 

@@ -141,6 +141,19 @@ pub fn Polygon.area(self) -> F64 {
 
 pub fn Polygon.perimeter(self) -> F64 { @sides().sum(side => side.vector().length()) }
 
+// The top left and bottom right corners of the smallest rectangle around it.
+pub fn Polygon.bounds(self) -> (Point, Point) {
+  require not @corners.is_empty()
+
+  var from = @corners[0], to = @corners[0]
+  for corner in @corners {
+    from = Point { x: min(from.x, corner.x), y: min(from.y, corner.y) }
+    to = Point { x: max(to.x, corner.x), y: max(to.y, corner.y) }
+  }
+
+  (from, to)
+}
+
 // The center of gravity.
 pub fn Polygon.center(self) -> Point {
   require @area() > 0.0

@@ -1,8 +1,7 @@
 // The child's page. It has no numbers on it.
 import markup
 import ./class_set { ClassSet }
-import ./drawing { box, words }
-import ./paints { Paint }
+import ./drawing { box, dab, words }
 import ./puzzle { Puzzle }
 
 const task = "Paint every white field. There is just one way, and you never need to guess."
@@ -89,9 +88,4 @@ fn pair_picture() -> Html {
 // `x` and `y` are its middle.
 fn red_or_blue(x: Int, y: Int) -> Html {
   Html.join([dab(x - 54, y, :red), words(x - 16, y + 10, 30, "or"), dab(x + 54, y, :blue)])
-}
-
-// It's round, so that nobody takes it for a field.
-fn dab(x: Int, y: Int, paint: Paint) -> Html {
-  "<circle cx='{x}' cy='{y}' r='28' fill='url(#{paint.name})' stroke='#26301f' stroke-width='2'/>\n"
 }

@@ -1,5 +1,6 @@
 import ./maker { Recipe }
 import ./maps
+import ./paints { Paint }
 import ./puzzle { Level }
 import ./reader
 import ./roster

@@ -6,18 +6,17 @@ import scan { Scanner }
 pub data Element { name: Text, attributes: Map<Text, Text>, text: Text, children: List<Element> }
 
 table known_attributes(name: Str) -> Str? {
-  "svg"     => "xmlns width height viewBox font-family fill"
-  "title"   => ""
-  "desc"    => ""
-  "defs"    => ""
-  "pattern" => "id width height patternUnits patternTransform"
-  "g"       => "id transform"
-  "path"    => "d fill stroke stroke-width stroke-linecap"
-  "polygon" => "points fill stroke stroke-width stroke-linejoin"
-  "rect"    => "x y width height fill"
-  "circle"  => "cx cy r fill stroke stroke-width"
-  "text"    => "x y font-size font-weight text-anchor fill xml:space textLength lengthAdjust"
-  else      => none
+  "svg"      => "xmlns width height viewBox font-family fill"
+  "title"    => ""
+  "desc"     => ""
+  "clipPath" => "id"
+  "g"        => "id class transform"
+  "path"     => "d clip-path fill stroke stroke-width stroke-linecap"
+  "polygon"  => "points fill stroke stroke-width stroke-linejoin"
+  "rect"     => "x y width height fill"
+  "circle"   => "cx cy r fill stroke stroke-width"
+  "text"     => "x y font-size font-weight text-anchor fill xml:space textLength lengthAdjust"
+  else       => none
 }
 
 const name_letters = ascii_set_where(c => c is 'a'..='z' | 'A'..='Z' | '-' | ':')

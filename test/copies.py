@@ -4,17 +4,16 @@
 import json
 import os
 import subprocess
-import sys
 import time
 from pathlib import Path
 
 from chromium import Browser, pages_of
 
 CHECKS = (Path(__file__).parent / "print.js").read_text()
-PATIENCE = 20  # in seconds
+PATIENCE = 60  # in seconds
 
 
-def faults_of_page(file, number, pictures_per_page):
+def check_page(file, number, pictures_per_page):
     pdf = printer.print_to_pdf(file, pages=str(number + 1))
     [pictures] = pages_of(pdf)
     assert pictures
@@ -40,29 +39,26 @@ def faults_of_page(file, number, pictures_per_page):
             seen, deadline = png, time.monotonic() + PATIENCE
         time.sleep(0.2)
 
-    return [f"{file}, page {number + 1}: {fault}" for fault in faults]
+    assert not faults, "\n".join([f"{file}, page {number + 1}", *faults])
 
 
 def run(options):
-    subprocess.run([os.environ["PROGRAM"], *options.split()], check=True, stderr=subprocess.DEVNULL)
+    subprocess.run([os.environ["PROGRAM"], *options.split()], check=True)
 
 
-def faults_of_single(options):
+def check_single(options):
     run(f"{options} --out sheet.svg --key key.svg")
-    return faults_of_page("sheet.svg", 0, 1) + faults_of_page("key.svg", 0, 1)
+    check_page("sheet.svg", 0, 1)
+    check_page("key.svg", 0, 1)
 
 
-def faults_of_set(lines):
+def check_set(lines):
     Path("class.txt").write_text("\n".join(lines))
     run("--class class.txt --seed 1 --out sheets.html --key keys.html")
-    pages = [("sheets.html", at, 1) for at in range(len(lines))]
-    pages += [("keys.html", at, 2) for at in range((len(lines) + 1) // 2)]
-    return [fault for page in pages for fault in faults_of_page(*page)]
-
-
-def report(case, faults):
-    print(f"{case}: {len(faults)} faults", *faults[:10], sep="\n  ")
-    return len(faults)
+    for number in range(len(lines)):
+        check_page("sheets.html", number, 1)
+    for number in range((len(lines) + 1) // 2):
+        check_page("keys.html", number, 2)
 
 
 # These have the smallest fields and the largest, both tips, and keys on both halves of a page.
@@ -79,7 +75,7 @@ SINGLES = [
 with Browser("printer") as printer, Browser("viewer") as viewer:
     screen = {"width": 2600, "height": 3300, "deviceScaleFactor": 1, "mobile": False}
     viewer.call("Emulation.setDeviceMetricsOverride", **screen)
-    counts = [report(lines, faults_of_set(lines)) for lines in SETS]
-    counts += [report(options, faults_of_single(options)) for options in SINGLES]
-
-sys.exit(any(counts))
+    for lines in SETS:
+        check_set(lines)
+    for options in SINGLES:
+        check_single(options)

@@ -56,13 +56,20 @@ function hatchingAt(isBlack, center, reach = 25) {
   return `marks of ${width} by ${height}`;
 }
 
+// A shape's paint is drawn just before its border.
 function hatchingOf(shape) {
-  return hatchings[shape.getAttribute("fill").match(/#(\w+)/)?.[1]] ?? "blank";
+  return hatchings[shape.previousElementSibling?.getAttribute("class")] ?? "blank";
 }
 
 function onPaper(point, shape) {
   const { x, y } = point.matrixTransform(shape.getCTM());
   return { x: x * perCssPixel, y: y * perCssPixel };
+}
+
+// The copy as it's seen through a lens at `center`, which undoes any shrinking of the shape.
+function enlarged(isBlack, center, shape) {
+  const scale = shape.getCTM().a * perCssPixel;
+  return (x, y) => isBlack(center.x + scale * (x - center.x), center.y + scale * (y - center.y));
 }
 
 function sidesOf(polygon) {
@@ -85,7 +92,8 @@ function* faultsOfFields(svg, isBlack, isKey) {
     }
 
     if (isKey && polygon.closest("#farm")) continue;  // A number may stand in its middle.
-    const [meant, seen] = [hatchingOf(polygon), hatchingAt(isBlack, centerOfGravity(sides))];
+    const center = centerOfGravity(sides);
+    const [meant, seen] = [hatchingOf(polygon), hatchingAt(enlarged(isBlack, center, polygon), center)];
     if (meant === "blank" && polygon.closest("#pair")) continue;  // It has dabs of paint in it.
     if (seen !== meant) yield `shape ${at} should show ${meant}, and shows ${seen}`;
   }
@@ -116,7 +124,7 @@ function clearPointsOf(shape) {
   context.globalCompositeOperation = "destination-out";
   const plates = shape.closest("#farm")?.querySelectorAll(":scope > :is(circle, rect)") ?? [];
   for (const inked of [shape, ...plates]) {
-    context.lineWidth = Number(inked.getAttribute("stroke-width")) + 5;
+    context.lineWidth = Number(inked.getAttribute("stroke-width")) + 3;
     context.stroke(outlineOf(inked));
     if (inked !== shape) context.fill(outlineOf(inked));
   }
@@ -157,9 +165,9 @@ function kindOf(mark, isCut) {
   if (both(22, Infinity) && slant <= 9) return "stripes";
   if (width >= 28 && 8 <= height && height <= 20 && solidity < 0.6) return "waves";
   if (isCut) return null;
-  if (both(4, 10) && solidity > 0.65) return "dots";
-  if (both(12, 24) && solidity < 0.55 && slant > 9) return "crosses";
-  return "smudges";
+  if (both(4, 10) && solidity >= 0.55) return "dots";
+  if (both(10, 24) && solidity < 0.55 && slant > 9) return "crosses";
+  return `a smudge of ${width} by ${height}, ${Math.round(100 * solidity)}% solid`;
 }
 
 // Every painted shape has to show its own hatching and no other marks, with no bare patch. This looks

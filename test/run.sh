@@ -3,7 +3,7 @@
 set -eu
 
 # Counts the lines that draw the farm, and that have this pattern.
-count() { sed -n "/<g id='farm'/,/<\/g>/p" "$2" | grep -c -- "$1" || true; }
+count() { sed -n "/<g id='farm'/,/^<\/g>/p" "$2" | grep -c -- "$1" || true; }
 
 check() {
   seed=$1 fields=$2 level=$3
@@ -11,7 +11,7 @@ check() {
   "$PROGRAM" --seed "$seed" --fields "$fields" --level "$level" --key key.svg > sheet.svg 2> log
   blanks=$(count "<polygon.*fill='white'" sheet.svg)
   [ "$(count '<polygon' sheet.svg)" = "$fields" ]
-  [ "$(count '<polygon.*url(' key.svg)" = "$fields" ]
+  [ "$(count '<g class=' key.svg)" = "$fields" ]
   [ "$(count '<text' key.svg)" = "$blanks" ]
   [ $((2 * blanks)) -gt "$fields" ]
   case "$level $(count '<rect' key.svg)" in  # A step that needs a pair has a square number.
