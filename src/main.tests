@@ -358,6 +358,19 @@ test "a wrong seed, a fifth part, or a map or farm name that's chosen twice exit
   })
 }
 
+test "a list with semicolons exits with 2" with scenarios {
+  (list, line): (Text, Int) = each(
+    ("Ada;easy;18\r\nBen;;\r\n", 1),
+    ("Ada, easy, 18\n\nAlexandria Montgomery;medium;30;700576482179\n", 3),
+  )
+  outputs = each("", "--out old.html --key new.html", "--out new.html --key old.html")
+  message = "the name has a semicolon, and a line's parts need commas between them"
+  with_tool(() => {
+    expect refusal(2, list, "--class class.txt --seed 7 {outputs}")
+      == "four-paints: the list is wrong: line {line}: {message}\n"
+  })
+}
+
 test "a list that isn't UTF-8 exits with 2, and one that can't be read with 1" with scenarios {
   with_tool(() => {
     outputs = "--out old.html --key new.html"
