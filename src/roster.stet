@@ -41,6 +41,11 @@ WrongList is Shown {
 pub fn parse(list: [u8], level: Level, field_count: FieldCount) -> List<Child> {
   claim if succeeds { 1 <= result.size <= 40 }
 
+  // A row with semicolons between its parts is never taken for a name.
+  claim if succeeds {
+    every child in result { not child.name.has(';') }
+  }
+
   text = list.utf8() else fail WrongList.not_utf8
   var children = List<Child>()
 

@@ -62,6 +62,17 @@ test "it names the first wrong line, counting blank ones" {
   expect children_of("Ada\n\n{line}\nChloe, easy, 14\n") fails WrongList.wrong_line(3, mistake)
 }
 
+test "any name with a semicolon is told so, whatever else is wrong with its line" (
+  before: Text,
+  after: Text,
+  is_long: Bool,
+) {
+  name = before.replace(",", "") + if is_long { "W".repeat(41) } else { "" }
+  line = "{name};{after}".replace("\n", "")
+  said = "{children_of("Ada\n\n{line}\nBen\n")}" catch e { "{e}" }
+  expect said == "line 3: the name has a semicolon, and a line's parts need commas between them"
+}
+
 test "a class has 1 to 40 children" {
   expect children_of(each("", "\n  \n", "\u{feff}")) fails WrongList.no_children
   expect children_of("Sam\n\n".repeat(40)).size == 40
