@@ -42,7 +42,8 @@ The list is UTF-8 text, with a line for each of 1 to 40 children:
 
 A line has a name of up to 40 characters, and then may have a level, a number of fields and a seed.
 A level or a size that it leaves out comes from `--level` and `--fields`. If a line is wrong, the
-program says which, and writes nothing.
+program says which, and writes nothing. A name can't have a semicolon, so a spreadsheet's `Ada;easy;18`
+is wrong. The program guesses no further: a lone heading such as `Name` is taken as a child.
 
 Print the two documents from a browser, with its default margins. Each sheet has a page of its own,
 with the child's name and no level, and the keys go two to a page. No two children get the same map
@@ -102,6 +103,7 @@ For every set that's made:
   without `--class` makes the same ones from those options is only tested.
 - The sheets and the keys are drawn from the same children, farm names and puzzles.
 - Neither document is written until every puzzle has been made.
+- No child's name has a semicolon.
 
 These are checked on every run, and it's proved that nothing gets past the checks. A farm or a puzzle
 that fails is thrown away, and another is tried:
@@ -114,8 +116,9 @@ that fails is thrown away, and another is tried:
   is never thrown away for this. The list is refused as a repeat only if two of its lines choose the
   same map or farm name.
 
-The proofs begin once the options and the list have been read, and end before the pages are drawn. So
-they don't say that a line is read rightly, or that a page shows the right fields, names and options.
+But for the semicolons, the proofs begin once the options and the list have been read, and they end
+before the pages are drawn. So they don't say that a line is read rightly, or that a page shows the
+right fields, names and options.
 Their millimeters are only real ones if a page is drawn and printed at full size. Nor do they say that
 a puzzle is ever found.
 

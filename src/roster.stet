@@ -16,6 +16,7 @@ pub data Child {
 
 pub table Mistake   | message: LogLine {
   too_many_children | "a class can have at most 40 children"
+  semicolon         | "the name has a semicolon, and a line's parts need commas between them"
   too_many_parts    | "expected at most a name, a level, a number of fields and a seed"
   no_name           | "the name is missing"
   long_name         | "the name has more than 40 characters"
@@ -66,6 +67,9 @@ pub fn parse(list: [u8], level: Level, field_count: FieldCount) -> List<Child> {
 
 fn parse_child(line_number: Int, line: Str, level: Level, field_count: FieldCount) -> Child {
   parts = line.split(',').map(part => Text(unicode.trim(part)))
+
+  // This comes first, since it would explain any other mistake.
+  if parts[0].has(';') { fail Mistake.semicolon }
   if parts.size > 4 { fail Mistake.too_many_parts }
 
   var child = Child { line: line_number, name: parts[0], level, field_count }

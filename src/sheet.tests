@@ -138,7 +138,8 @@ test "any name is written as it's given, and fits" {
     "李".repeat(40),
     "\u{fdfd}".repeat(40),
   )
-  page = svg.pages(draw_set(class_set.make(1, roster.parse(name, :easy, 15))))[0][0]
+  child = roster.Child { line: 1, name, level: :easy, field_count: 15 }
+  page = svg.pages(draw_set(class_set.make(1, [child])))[0][0]
   expect reader.texts(page)[2] == name
   expect reader.layout_faults(page) == []
 }
