@@ -296,6 +296,78 @@ test "a line takes just the seeds that --seed takes" with scenarios {
   })
 }
 
+// Returns what's said after the children's lines, of which there should be `child_count`.
+fn warnings(list: Str, options: Str, child_count: Size) -> List<Text> {
+  write_file("class.txt", list)
+  result = run_command("--class class.txt {options} --out sheets.html --key keys.html")
+  expect result.exit_code == 0 and result.stdout == ""
+  expect pictures_in("sheets.html") == child_count and pictures_in("keys.html") == child_count
+  result.stderr.lines()[1 + child_count..].map(line => Text(line))
+}
+
+fn pictures_in(path: Str) -> Int { saved(path).count("<svg ") }
+
+test "a child who's moved by a line's seed is named, with options that remake the lost key"
+    with scenarios {
+  with_tool(() => {
+    list = "Ada, easy, 18\nBen\nChloe, hard\n"
+    expect warnings(list, "--seed 7", 3) == []
+    held = pictures(saved("keys.html"))[2]
+
+    options = "--seed 694449126409 --fields 30 --level hard"
+    expect warnings("{list}Dev, easy, 15, 15\n", "--seed 7", 4)
+      == ["Moved by a line's seed: line 3, Chloe, would have had Hedgehog Corner Farm: {options}"]
+    expect reader.texts(pictures(saved("sheets.html"))[2])[0] == "Otter Bridge Farm"
+
+    expect run_command("{options} --key key.svg").exit_code == 0
+    remade = saved("key.svg")
+    expect reader.labels(remade) == reader.labels(held)
+    expect reader.patches(remade).map(field => field.paint)
+      == reader.patches(held).map(field => field.paint)
+  })
+}
+
+test "a child who's only moved because another was is named too" with scenarios {
+  with_tool(() => {
+    list = "Ada\nBen\nChloe\nEve\nDev, , , 716956411440\n"
+    expect warnings(list, "--seed 41 --fields 15 --level easy", 5) == [
+      "Moved by a line's seed: line 1, Ada, would have had Poppy Mill Farm: --seed 716956411440 --fields 15 --level easy",
+      "Moved by a line's seed: line 3, Chloe, would have had Primrose Corner Farm: --seed 737253968218 --fields 15 --level easy",
+    ]
+  })
+}
+
+test "a moved child's line number counts blank lines, and a line with a seed keeps its place"
+    with scenarios {
+  with_tool(() => {
+    expect warnings("Dev, easy, 18, 725568348601\n\nAda, easy, 18\n", "--seed 7", 2) == [
+      "Moved by a line's seed: line 3, Ada, would have had Pumpkin Corner Farm: --seed 725568348601 --fields 18 --level easy",
+    ]
+  })
+}
+
+test "maps that only resemble each other are accepted, and move nobody" with scenarios {
+  with_tool(() => {
+    lines = lines_of_set("Ben, easy, 30, 7\nCy, easy, 31, 7\nChloe, hard\n", "--seed 7", [
+      ("Ben", :easy, 30),
+      ("Cy", :easy, 31),
+      ("Chloe", :hard, 30),
+    ])
+    expect lines[2..]
+      == ["Chloe: Hedgehog Corner Farm: --seed 694449126409 --fields 30 --level hard"]
+  })
+}
+
+test "a moved child is named before either document is written" with scenarios {
+  with_tool(() => {
+    write_file("class.txt", "Dev, easy, 18, 725568348601\nAda, easy, 18\n")
+    result = run_command("--class class.txt --seed 7 --out missing/sheets.html --key keys.html")
+    [_, _, _, moved, failure] = result.stderr.lines() else panic("it should say five things")
+    expect moved.starts_with("Moved by a line's seed: line 2, Ada, ")
+    expect failure.contains("couldn't write the sheet") and read_file("keys.html") is none
+  })
+}
+
 test "the help shows a line's four parts" with scenarios {
   with_tool(() => {
     expect run_command("--help").stdout.contains("name, level, fields, seed")
