@@ -1,4 +1,5 @@
 // These tests run the real main on a simulated machine.
+import random
 import server/scenarios { CommandResult, read_file, read_file_bytes, run_command, write_file }
 import ./maps
 import ./reader
@@ -365,6 +366,95 @@ test "a moved child is named before either document is written" with scenarios {
     [_, _, _, moved, failure] = result.stderr.lines() else panic("it should say five things")
     expect moved.starts_with("Moved by a line's seed: line 2, Ada, ")
     expect failure.contains("couldn't write the sheet") and read_file("keys.html") is none
+  })
+}
+
+// The seed of the set's puzzle for a place in the list, after `tries` others were passed over.
+fn offer(set_seed: u64, place: Int, tries: Int) -> u64 {
+  var rng = random.stream(set_seed, place)
+  for _ in 0..tries { _ = rng.below(1_000_000_000_000) }
+  u64(rng.below(1_000_000_000_000))
+}
+
+// A slow model of who gets what. Each child with no seed takes the first offer that's like none of
+// `ruled_out`, nor any that was taken before.
+fn hand_out(set_seed: u64, children: [roster.Child], ruled_out: [Recipe]) -> List<Recipe> {
+  var taken = ruled_out.map(recipe => (names.farm_name(recipe), maker.make(recipe).farm.fields))
+  var given = List<Recipe>()
+  for place, child in children {
+    var tries = 0
+    while given.size == place {
+      seed = child.seed else offer(set_seed, place, tries)
+      recipe = Recipe { seed, level: child.level, field_count: child.field_count }
+      (name, map) = (names.farm_name(recipe), maker.make(recipe).farm.fields)
+      if child.seed is not none {
+        given.push(recipe)
+      } else if taken.all(other => other.0 != name and other.1 != map) {
+        given.push(recipe)
+        taken.push((name, map))
+      }
+
+      tries += 1
+    }
+  }
+
+  given
+}
+
+// A line that chooses a seed which is offered to one of the first places, or another with the same
+// farm name. At the other level, an offered seed has another name, and may make the same map.
+fn chooser(set_seed: u64, edit rng: random.Rng) -> Text {
+  seed = offer(set_seed, rng.below(4), rng.below(3) / 2)
+  offered = Recipe { seed, level: :easy, field_count: 15 }
+  var chosen = copy offered
+  match rng.below(3) {
+    0 => {}
+    1 => chosen.level = :medium
+    else => {
+      chosen.seed = 0
+      while names.farm_name(chosen) != names.farm_name(offered) { chosen.seed += 1 }
+    }
+  }
+
+  "Sam, {chosen.level.name}, , {chosen.seed}"
+}
+
+test "just the children who are moved are named, with the puzzles that they'd have had"
+    with scenarios {
+  // With this seed, the first child's second offer has the farm name of the third child's first.
+  set_seed: u64 = 41
+  var rng = random.new(each(0..40)), lines: List<Text> = ["Ada", "", "Ben", "Chloe", "Eve"]
+  for _ in 0..rng.between(1, 3) {
+    line = chooser(set_seed, edit rng)
+    lines.insert(if rng.chance(0.5) { lines.size } else { rng.below(lines.size) }, line)
+  }
+
+  children = roster.parse(lines.join("\n"), :easy, 15)
+  chosen = children.filter_map(child => child.seed.map(seed => Recipe {
+    seed,
+    level: child.level,
+    field_count: 15,
+  }))
+
+  (given, usual) = (hand_out(set_seed, children, chosen), hand_out(set_seed, children, []))
+
+  var served = "Class: --seed 41 --fields 15 --level easy\n", moved = ""
+  for at, child in children {
+    served.add("{child.name}: {names.farm_name(given[at])}: {given[at].options()}\n")
+    if given[at] == usual[at] { continue }
+    lost = "{names.farm_name(usual[at])}: {usual[at].options()}"
+    moved.add("Moved by a line's seed: line {child.line}, {child.name}, would have had {lost}\n")
+  }
+
+  with_tool(() => {
+    write_file("class.txt", lines.join("\n"))
+    result = run_command("--class class.txt --seed 41 --fields 15 --level easy")
+    if Set.of(chosen.map(names.farm_name)).size < chosen.size
+        or Set.of(chosen.map(recipe => maker.make(recipe).farm.fields)).size < chosen.size {
+      expect result.exit_code == 2 and not result.stderr.contains("Moved")
+    } else {
+      expect result.exit_code == 0 and result.stderr == served + moved
+    }
   })
 }
 
