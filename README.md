@@ -73,6 +73,19 @@ Maps and farm names still differ within a set:
 - If a line chooses a map or a farm name that the set's seed would give to another child, that other
   child gets a different puzzle. This can in turn change those of later children with no seed.
 
+The set is still made when a child is moved like that, but its keys won't solve a sheet that the child
+already holds. So after the children's lines, standard error gets one for each moved child:
+
+    Moved by a line's seed: line 3, Chloe, would have had Hedgehog Corner Farm: --seed 694449126409 --fields 30 --level hard
+
+Those options remake the lost key. Run them without `--class`:
+
+    tmp/main --seed 694449126409 --fields 30 --level hard --out sheet.svg --key key.svg
+
+A child is moved who would get another puzzle if the lines with seeds kept their places, but ruled out
+no map or farm name. Add new lines at the end: a line that's put in or taken out changes the puzzles of
+the children below it who have no seed, and that isn't reported.
+
 ## Solving a puzzle
 Fields that share a border have different paints. Meeting at a point doesn't count.
 - **Elimination.** If a field's neighbors have three different paints, it gets the fourth.

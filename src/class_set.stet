@@ -11,7 +11,10 @@ const seed_count = 1_000_000_000_000
 // What one child gets. The sheet and the key are both drawn from it.
 pub data Entry { child: Child, recipe: Recipe, farm_name: Text, made: Puzzle }
 
-pub type ClassSet { pub readonly entries: List<Entry> }
+pub type ClassSet {
+  pub readonly entries: List<Entry>,
+  pub readonly lost: List<Entry>,  // what each child who was moved by a line's seed would have had
+}
   // No two children get the same map or the same farm name.
   claim every at, entry in @entries {
     every other in @entries[..at] {
@@ -124,7 +127,23 @@ pub fn make(seed: u64, children: [Child]) -> ClassSet {
     if child.seed is none { places[at] = random_entry(seed, at, child, places) }
   }
 
-  ClassSet { entries: places.map(place => place else panic("every child has a puzzle by now")) }
+  entries = places.map(place => place else panic("every child has a puzzle by now"))
+  lost = find_lost(seed, entries)
+  ClassSet { entries, lost }
+}
+
+// Hands out the set's puzzles again as if no line ruled any out, and returns those that differ from
+// what their children got.
+fn find_lost(set_seed: u64, entries: [Entry]) -> List<Entry> {
+  var usual = List<Entry?>(), lost = List<Entry>()
+  for at, entry in entries {
+    if entry.child.seed is not none { continue }
+    instead = random_entry(set_seed, at, entry.child, usual, known: entry)
+    if instead.recipe != entry.recipe { lost.push(instead) }
+    usual.push(instead)
+  }
+
+  lost
 }
 
 // Makes the entry of a child whose line has `seed`, or fails if it repeats one that's taken.
@@ -151,7 +170,15 @@ fn chosen_entry(seed: u64, child: Child, taken: [Entry?]) -> Entry {
 //
 // A farm whose name is taken is dropped and not renamed, since its options have to make it again.
 // At most 39 of the 640 names are taken, so this seldom needs a second try.
-fn random_entry(set_seed: u64, at: Size, child: Child, taken: [Entry?]) -> Entry {
+//
+// `known` only saves making its puzzle a second time, which is slow.
+fn random_entry(
+  set_seed: u64,
+  at: Size,
+  child: Child,
+  taken: [Entry?],
+  known: Entry? = none,
+) -> Entry {
   proved require child.seed is none
   claim if succeeds { suits(result, child) and differs_from_all(result, taken) }
   claim if succeeds { follows_recipe(result) }
@@ -163,7 +190,12 @@ fn random_entry(set_seed: u64, at: Size, child: Child, taken: [Entry?]) -> Entry
     farm_name = names.farm_name(recipe)
     if taken.any(place => place is some(other) and other.farm_name == farm_name) { continue }
 
-    made = maker.make(recipe)
+    made = if known is some(same) and same.recipe == recipe {
+      same.made
+    } else {
+      maker.make(recipe)
+    }
+
     if taken.any(place => place is some(other) and other.made.farm.fields == made.farm.fields) {
       continue
     }

@@ -145,6 +145,12 @@ fn run_class(options: Options, recipe: Recipe, list: Path) -> u8 {
     io.print_error("{entry.child.name}: {entry.farm_name}: {entry.recipe.options()}")
   }
 
+  for entry in set.lost {
+    who = "line {entry.child.line}, {entry.child.name}"
+    what = "{entry.farm_name}: {entry.recipe.options()}"
+    io.print_error("Moved by a line's seed: {who}, would have had {what}")
+  }
+
   save_both(options, sheet.draw_set(set), () => key.draw_set(set))
 }
 

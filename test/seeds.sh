@@ -14,5 +14,9 @@ cmp keys.html keys-again.html
 # The last twenty children choose the very puzzles that the first twenty would have had.
 { head -n 20 class.txt; head -n 20 chosen.txt; } > mixed.txt
 "$PROGRAM" --class mixed.txt --seed 1 --out mixed.html 2> mixed-log
-[ "$(tail -n 20 mixed-log)" = "$(sed -n 2,21p log)" ]
-[ "$(sed 1d mixed-log | cut -d : -f 2 | sort -u | wc -l)" -eq 40 ]
+[ "$(sed -n 22,41p mixed-log)" = "$(sed -n 2,21p log)" ]
+[ "$(sed -n 2,41p mixed-log | cut -d : -f 2 | sort -u | wc -l)" -eq 40 ]
+
+# So each of the first twenty was moved, and is named with that puzzle.
+moved="Moved by a line's seed: line \\1, Child \\1, would have had"
+[ "$(sed 1,41d mixed-log)" = "$(sed -n "2,21s/^Child \([0-9]*\):/$moved/p" log)" ]
