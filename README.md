@@ -117,6 +117,8 @@ For every set that's made:
 - The sheets and the keys are drawn from the same children, farm names and puzzles.
 - Neither document is written until every puzzle has been made.
 - No child's name has a semicolon.
+- The children who are found to be moved are just those who were, in the list's order, each with the
+  puzzle that they'd have had. Putting that on standard error is only tested.
 
 These are checked on every run, and it's proved that nothing gets past the checks. A farm or a puzzle
 that fails is thrown away, and another is tried:
@@ -148,6 +150,8 @@ a puzzle is ever found.
 - **A set's seeds.** That sets from different seeds differ, that adding children with no seed changes
   nothing for the others, and that a list with no seeds still makes the sets that were recorded before
   a line could have one. test/seeds.sh hands out the largest set again by its lines' seeds.
+- **The lines about moved children.** Their words, and that they come before either document is
+  written. Tests compare all of standard error with a slow model's, for lists whose seeds clash.
 - **A black and white copy.** test/copies.py has Chromium print sheets and keys, single and in a set,
   as PDFs on Letter, and show them at 300%. It copies that so that a gray under 128 is black and the
   rest white. Then it finds each border, and in each painted field, box and dab, its own hatching and

@@ -5,6 +5,8 @@ import ./names
 import ./puzzle { Puzzle }
 import ./roster { Child }
 
+part proofs/class_set
+
 // A child's seed is short enough to type, and long enough that two sets hardly ever share one.
 const seed_count = 1_000_000_000_000
 
@@ -100,6 +102,9 @@ pub fn make(seed: u64, children: [Child]) -> ClassSet {
     }
   }
 
+  // Just the children who were moved are listed, each with the puzzle that they'd have had.
+  claim if succeeds { are_lost(result.lost, seed, result.entries) }
+
   // A list is only refused for a repeat if two of its lines really choose one.
   claim if fails Repeat(_) {
     any at, child in children {
@@ -135,9 +140,19 @@ pub fn make(seed: u64, children: [Child]) -> ClassSet {
 // Hands out the set's puzzles again as if no line ruled any out, and returns those that differ from
 // what their children got.
 fn find_lost(set_seed: u64, entries: [Entry]) -> List<Entry> {
+  proved require every entry in entries { suits(entry, entry.child) and follows_recipe(entry) }
+  claim if succeeds { are_lost(result, set_seed, entries) }
+
   var usual = List<Entry?>(), lost = List<Entry>()
   for at, entry in entries {
-    if entry.child.seed is not none { continue }
+    invariant usual.size == at and is_usual(usual, set_seed, entries)
+    invariant lost == not_given(usual, entries)
+
+    if entry.child.seed is not none {
+      usual.push(none)
+      continue
+    }
+
     instead = random_entry(set_seed, at, entry.child, usual, known: entry)
     if instead.recipe != entry.recipe { lost.push(instead) }
     usual.push(instead)
@@ -180,13 +195,20 @@ fn random_entry(
   known: Entry? = none,
 ) -> Entry {
   proved require child.seed is none
+  proved require if known is some(entry) { suits(entry, child) and follows_recipe(entry) }
   claim if succeeds { suits(result, child) and differs_from_all(result, taken) }
-  claim if succeeds { follows_recipe(result) }
+  claim if succeeds { is_first_free(result, set_seed, at, taken) }
 
   var rng = random.stream(set_seed, at)
+  spec var tries = 0
   loop {
+    invariant tries >= 0 and identical(rng, generator(set_seed, at, tries))
+    invariant every earlier in 0..tries { is_taken(offer(set_seed, at, earlier, child), taken) }
+
     seed = u64(rng.below(seed_count))
+    spec tries += 1
     recipe = Recipe { seed, field_count: child.field_count, level: child.level }
+    prove recipe == offer(set_seed, at, Tries { count: tries - 1 }.count, child)
     farm_name = names.farm_name(recipe)
     if taken.any(place => place is some(other) and other.farm_name == farm_name) { continue }
 

@@ -1,0 +1,70 @@
+// What it means for a child to be moved by a line's seed.
+part of class_set
+
+// The generator of the child in place `at`, once it has offered this many seeds.
+spec fn generator(set_seed: u64, at: Size, tries: Int) -> random.Rng {
+  if tries <= 0 { return random.stream(set_seed, at) }
+  var rng = generator(set_seed, at, tries - 1)
+  _ = rng.below(seed_count)
+  rng
+}
+
+spec fn offer(set_seed: u64, at: Size, tries: Int, child: Child) -> Recipe {
+  var rng = generator(set_seed, at, tries)
+  seed = rng.below(seed_count)
+  Recipe { seed: u64(seed), field_count: child.field_count, level: child.level }
+}
+
+spec fn is_taken(recipe: Recipe, taken: [Entry?]) -> Bool {
+  any place in taken {
+    place is some(other)
+      and (other.farm_name == names.farm_name(recipe)
+        or (maker.make(recipe) returns made and other.made.farm.fields == made.farm.fields))
+  }
+}
+
+spec data Tries { count: Int }  // A bare Int would stop at 64 bits.
+
+// The entry has the first puzzle that's offered to place `at` whose map and farm name aren't taken.
+spec fn is_first_free(entry: Entry, set_seed: u64, at: Size, taken: [Entry?]) -> Bool {
+  follows_recipe(entry) and differs_from_all(entry, taken) and any tries: Tries {
+    tries.count >= 0
+      and entry.recipe == offer(set_seed, at, tries.count, entry.child)
+      and every earlier in 0..tries.count {
+        is_taken(offer(set_seed, at, earlier, entry.child), taken)
+      }
+  }
+}
+
+// `usual` is what each child with no seed would get if the other lines ruled nothing out.
+spec fn is_usual(usual: [Entry?], set_seed: u64, entries: [Entry]) -> Bool {
+  usual.size <= entries.size and every at, place in usual {
+    if place is some(entry) {
+      entries[at].child.seed is none
+        and entry.child == entries[at].child
+        and is_first_free(entry, set_seed, at, usual[..at])
+    } else {
+      entries[at].child.seed is not none
+    }
+  }
+}
+
+// Those of `usual` that aren't what their children got, in order.
+spec fn not_given(usual: [Entry?], entries: [Entry]) -> [Entry] {
+  place = usual.last() else return []
+  at = usual.size - 1
+  before = not_given(usual[..at], entries)
+  if place is some(entry) and entries.get(at)?.recipe != entry.recipe {
+    before + [entry]
+  } else {
+    before
+  }
+}
+
+spec fn are_lost(lost: [Entry], set_seed: u64, entries: [Entry]) -> Bool {
+  any usual: List<Entry?> {
+    usual.size == entries.size
+      and is_usual(usual, set_seed, entries)
+      and lost == not_given(usual, entries)
+  }
+}
