@@ -208,6 +208,8 @@ fn random_entry(
     seed = u64(rng.below(seed_count))
     spec tries += 1
     recipe = Recipe { seed, field_count: child.field_count, level: child.level }
+
+    // This names the number of tries that `is_first_free` asks for.
     prove recipe == offer(set_seed, at, Tries { count: tries - 1 }.count, child)
     farm_name = names.farm_name(recipe)
     if taken.any(place => place is some(other) and other.farm_name == farm_name) { continue }

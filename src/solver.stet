@@ -236,6 +236,8 @@ proof fn never_gets_past(
   if attempt.last() is some(last) {
     earlier = attempt[..attempt.size - 1]
     never_gets_past(neighbors, clues, earlier, stuck, answer)
+
+    // The last step gives its field the answer's paint.
     is_forced(neighbors, after(clues, earlier), last, answer)
 
     // If the field were blank on the stuck sheet, the same step would follow there.

@@ -55,6 +55,7 @@ proof fn moves_away(x: Int, y: Int, u: Int, v: Int, along: Int, whole: Int, limi
   require 0 <= along <= whole, x * u + y * v <= 0, u * u + v * v >= limit
   claim is_far(x, y, u, v, along, whole, limit)
 
+  // The way that's been gone only adds to the distance.
   prove (along * x) * (along * x) + (along * y) * (along * y) >= 0
 }
 
@@ -104,6 +105,8 @@ proof fn straddles(a: Side, on_a: Share, b: Side, on_b: Share) {
       on_a.along * x - along * (b.to.x - b.from.x),
       y,
     )
+
+    // The same goes for the other axis.
     multiply_both_sides(
       whole * (b.from.y - a.from.y),
       on_a.along * y - along * (b.to.y - b.from.y),
