@@ -75,7 +75,7 @@ These apply to a set's two documents too.
 - If two lines choose the same map or farm name, the later one is wrong, and the message gives both.
   That's only looked for once every line can be read.
 - A name always fits on its sheet and its key. One that might be too wide is fitted to a set width.
-- A set's keys have no type under 6.5 points. Their maps are smaller than the sheets'.
+- A set's keys have no type under 6.5 points. Their maps and hatchings are smaller than the sheets'.
 - The puzzle of a child with no seed depends on the set's seed, the child's level, size and place in
   the list, the puzzles before it, and those that any line chooses. It doesn't depend on any child's name.
 - A wrong or empty list, or one that isn't UTF-8, exits with 2. So does a document that would go to the

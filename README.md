@@ -131,11 +131,10 @@ that fails is thrown away, and another is tried:
   is never thrown away for this. The list is refused as a repeat only if two of its lines choose the
   same map or farm name.
 
-But for the semicolons, the proofs begin once the options and the list have been read, and they end
-before the pages are drawn. So they don't say that a line is read rightly, or that a page shows the
-right fields, names and options.
-Their millimeters are only real ones if a page is drawn and printed at full size. Nor do they say that
-a puzzle is ever found.
+Apart from the rule on semicolons, the proofs begin once the options and the list have been read,
+and they end before the pages are drawn. So they don't say that a line is read rightly, or that a page
+shows the right fields, names and options. Their millimeters are only real ones if a page is drawn and
+printed at full size. Nor do they say that a puzzle is ever found.
 
 ## What's only tested
 - **The pages.** Tests read the SVG back at its printed size, measure its borders, count its answers
