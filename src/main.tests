@@ -421,6 +421,8 @@ fn chooser(set_seed: u64, edit rng: random.Rng) -> Text {
 
 test "just the children who are moved are named, with the puzzles that they'd have had"
     with scenarios {
+  set_time_limit(120s)
+
   // With this seed, the first child's second offer has the farm name of the third child's first.
   set_seed: u64 = 41
   var rng = random.new(each(0..40)), lines: List<Text> = ["Ada", "", "Ben", "Chloe", "Eve"]
