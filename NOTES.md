@@ -1,11 +1,7 @@
 # Notes
 
 ## Open questions about the spec
-- **Should a teacher be told when a child's puzzle changes for another reason?** Taken as no, since
-  rule 12 names only the children who were moved by a line's seed. A line that's put in or taken out
-  above a child with no seed changes that child's puzzle without a word. And the program doesn't see the
-  earlier set, so if a seed had already moved a child in it, the puzzle that's named isn't the one that
-  the child holds.
+None.
 
 ## Rules that must always hold
 1. Fields that share a border never have the same paint. Meeting at a point doesn't count.
@@ -15,19 +11,15 @@
 4. I can see whether two fields are neighbors: no border is too short, and no gap too narrow.
 5. Most of the fields are left for me to paint.
 6. I can do the puzzle from a black and white copy of the printed page, since each paint has its own
-   hatching. Every painted field, box and dab shows it, on sheets and keys, single or in a set.
-7. No two children in a set get the same map or the same farm name.
-8. Each child gets exactly one sheet, of the level and size asked for, and the key with that child's
-   name and farm solves it.
-9. Every sheet in a set, as printed, keeps every rule that a single sheet keeps.
-10. When a set is made, a child whose line has a seed gets that very puzzle, with the child's name on
-    its sheet and its key.
-11. A list with no seeds makes the same set as it did before a line could have one.
-12. Every child who's moved by a line's seed is named, with the puzzle that they'd have had, and nobody
+   hatching. Every painted field, box and dab shows it, on sheets and keys.
+7. A set's pages, as printed, keep every rule that single pages keep.
+8. No two children in a set get the same map or the same farm name.
+9. Each child gets exactly one sheet, of the level and size asked for, and the very puzzle that any
+   seed on the child's line chooses. The sheet has the child's name, and the key with that name and
+   farm solves it.
+10. Every child who's moved by a line's seed is named, with the puzzle that they'd have had, and nobody
     else is. A child is moved who has no seed, and would get another puzzle if the lines with seeds kept
     their places but ruled out no map or farm name.
-13. Options and lists that are accepted give the same maps, paints, steps and farm names as they did
-    before moved children were named.
 
 ## Other rules
 ### Settled by the owner

@@ -83,8 +83,11 @@ Those options remake the lost key. Run them without `--class`:
     tmp/main --seed 694449126409 --fields 30 --level hard --out sheet.svg --key key.svg
 
 A child is moved who would get another puzzle if the lines with seeds kept their places, but ruled out
-no map or farm name. Add new lines at the end: a line that's put in or taken out changes the puzzles of
-the children below it who have no seed, and that isn't reported.
+no map or farm name. The program doesn't see the earlier set, so the warning has two limits:
+- A line that's put in or taken out changes the puzzles of the children below it who have no seed, and
+  that isn't reported. So add new lines at the end.
+- If a seed had already moved a child in the earlier set, the puzzle that's named isn't the one that
+  the child holds.
 
 ## Solving a puzzle
 Fields that share a border have different paints. Meeting at a point doesn't count.
