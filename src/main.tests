@@ -28,6 +28,17 @@ test "it saves the sheet that it would print" with scenarios {
   })
 }
 
+test "the short options save a sheet and its key" with scenarios {
+  with_tool(() => {
+    expect run_command("-s 7 -n 18 -l easy -o sheet.svg -k key.svg")
+      == CommandResult { stderr: "Gooseberry Spring Farm: --seed 7 --fields 18 --level easy\n" }
+    given = reader.patches(saved("sheet.svg"))
+    expect given.size == 18 and reader.texts(saved("key.svg"))[0] == "Key to Gooseberry Spring Farm"
+    expect maps.answers(reader.neighbors(given), given.map(field => field.paint))
+      == [reader.patches(saved("key.svg")).map(field => field.paint)]
+  })
+}
+
 test "it makes the level that's asked for, and a medium one if none is" with scenarios {
   (option, level, fewest_pairs, most_pairs) = each(
     ("--level easy", "easy", 0, 0),
@@ -206,6 +217,13 @@ test "an untidy list takes what it leaves out from the options" with scenarios {
   })
 }
 
+test "a lone heading is taken as a child" with scenarios {
+  with_tool(() => {
+    lines = lines_of_set("Name\nAda\n", "--seed 7", [("Name", :medium, 30), ("Ada", :medium, 30)])
+    expect lines[0] == "Name: Daisy End Farm: --seed 700576482179 --fields 30 --level medium"
+  })
+}
+
 test "a set with no seed is new, and its options make it again" with scenarios {
   with_tool(() => {
     write_file("class.txt", "Ada\nBen\n")
@@ -356,6 +374,16 @@ test "maps that only resemble each other are accepted, and move nobody" with sce
     ])
     expect lines[2..]
       == ["Chloe: Hedgehog Corner Farm: --seed 694449126409 --fields 30 --level hard"]
+  })
+}
+
+test "a line that's taken out changes the puzzles below it, and nobody is named as moved"
+    with scenarios {
+  with_tool(() => {
+    // With Ben's line between these, Chloe gets Hedgehog Corner Farm.
+    list = "Ada, easy, 18\nChloe, hard\n"
+    lines = lines_of_set(list, "--seed 7", [("Ada", :easy, 18), ("Chloe", :hard, 30)])
+    expect lines[1..] == ["Chloe: Sparrow Gate Farm: --seed 725568348601 --fields 30 --level hard"]
   })
 }
 
@@ -511,6 +539,10 @@ test "a wrong seed, a fifth part, or a map or farm name that's chosen twice exit
       "line 5: the map is the same as on line 2, and each child needs a different one",
     ),
     (
+      "Ada, easy, 18, 27\n\nBen, medium, 18, 27\n",
+      "line 3: the map is the same as on line 1, and each child needs a different one",
+    ),
+    (
       "Ada, easy, 18, 4\nBen, medium, 18, 57\n",
       "line 2: the farm name is the same as on line 1, and each child needs a different one",
     ),
@@ -539,8 +571,10 @@ test "a list that isn't UTF-8 exits with 2, and one that can't be read with 1" w
   with_tool(() => {
     outputs = "--out old.html --key new.html"
     expect refusal(2, ['Z', 'o', 0xeb], "--class class.txt {outputs}").contains("isn't UTF-8")
-    expect refusal(1, "Ada", "--class missing.txt {outputs}").contains("couldn't read the list")
-    expect refusal(1, "Ada", "--class . {outputs}").contains("couldn't read the list")
+    for list in ["missing.txt", "."] {
+      expect refusal(1, "Ada", "--class {list} --seed 1 {outputs}")
+        .starts_with("four-paints: couldn't read the list")
+    }
   })
 }
 
