@@ -3,6 +3,7 @@ import random
 import ./maker { Recipe }
 import ./names
 import ./puzzle { Puzzle }
+import ./puzzle_cache { PuzzleCache }
 import ./roster { Child }
 
 part proofs/class_set
@@ -15,7 +16,7 @@ pub data Entry { child: Child, recipe: Recipe, farm_name: Text, made: Puzzle }
 
 pub type ClassSet {
   pub readonly entries: List<Entry>,
-  pub readonly lost: List<Entry>,  // what each child who was moved by a line's seed would have had
+  pub readonly moved: List<Entry>,  // what each child who was moved would have had
 }
   // No two children get the same map or the same farm name.
   claim every at, entry in @entries {
@@ -50,101 +51,93 @@ pub fn make(seed: u64, children: [Child]) -> ClassSet {
   }
 
   // Just the children who were moved are listed, each with the puzzle that they'd have had.
-  claim if succeeds { are_lost(result.lost, seed, result.entries) }
+  claim if succeeds { are_moved(result.moved, seed, children, result.entries) }
 
   // A list is only refused for a repeat if two of its lines really choose one.
-  claim if fails Repeat(_) {
-    any at, child in children {
-      any other in children[..at] { choose_alike(child, other) }
-    }
-  }
+  claim if fails Repeat(_) { has_repeat(children) }
 
   // A chosen puzzle can't give way to another, so all of those are made first.
-  var places = List<Entry?>()
-  for at, child in children {
-    invariant places.size == at and is_sound(places, children)
-    invariant every done in 0..at { (places[done] is none) == (children[done].seed is none) }
+  var cache = PuzzleCache.new()
+  chosen = chosen_entries(children, edit cache)
+  entries = hand_out(seed, children, edit cache, ruled_out: chosen)
 
-    places.push(if child.seed is some(own) { chosen_entry(own, child, places) } else { none })
+  // A child is moved who would get another puzzle if the chosen ones ruled nothing out.
+  usual = hand_out(seed, children, edit cache, ruled_out: [])
+  var moved = List<Entry>()
+  for at, entry in usual {
+    invariant moved == moved_among(usual[..at], entries)
+
+    if entry.recipe != entries[at].recipe { moved.push(entry) }
   }
 
-  for at, child in children {
-    invariant places.size == children.size and is_sound(places, children)
+  ClassSet { entries, moved }
+}
 
-    // The only places that are still empty are those that this loop has yet to fill.
-    invariant every other, place in places {
-      if place is none { other >= at and children[other].seed is none }
+// Makes the entries of the children whose lines have seeds, or fails if one repeats another.
+fn chosen_entries(children: [Child], edit cache: PuzzleCache) -> List<Entry> {
+  claim if succeeds { are_chosen(result, children) and not has_repeat(children) }
+  claim if fails Repeat(_) { has_repeat(children) }
+
+  var chosen = List<Entry>()
+  for at, child in children {
+    invariant are_chosen(chosen, children[..at]) and not has_repeat(children[..at])
+
+    seed = child.seed else continue
+    entry = make_entry(child, seed, edit cache) catch maker.NoPuzzle(_) {
+      fail NoChosenPuzzle { seed }
     }
 
-    if child.seed is none { places[at] = random_entry(seed, at, child, places) }
+    if find_repeat(entry, chosen) is some(repeat) { fail repeat }
+    chosen.push(entry)
   }
 
-  entries = places.map(place => place else panic("every child has a puzzle by now"))
-  lost = find_lost(seed, entries)
-  ClassSet { entries, lost }
+  chosen
 }
 
-// Hands out the set's puzzles again as if no line ruled any out, and returns those that differ from
-// what their children got.
-fn find_lost(set_seed: u64, entries: [Entry]) -> List<Entry> {
-  proved require every entry in entries { suits(entry, entry.child) and follows_recipe(entry) }
-  claim if succeeds { are_lost(result, set_seed, entries) }
+// Makes each child's entry. A child with no seed gets nothing that's ruled out, or that went to an
+// earlier child with no seed. So more such children can be added at the end, and change no other.
+fn hand_out(
+  set_seed: u64,
+  children: [Child],
+  edit cache: PuzzleCache,
+  ruled_out: [Entry],
+) -> List<Entry> {
+  claim if succeeds {
+    result.size == children.size and is_handed_out(result, set_seed, children, ruled_out)
+  }
 
-  var usual = List<Entry?>(), lost = List<Entry>()
-  for at, entry in entries {
-    invariant usual.size == at and is_usual(usual, set_seed, entries)
-    invariant lost == not_given(usual, entries)
+  var entries = List<Entry>(), taken = copy ruled_out
+  for at, child in children {
+    invariant entries.size == at and is_handed_out(entries, set_seed, children, ruled_out)
+    invariant taken == ruled_out + unchosen(entries)
 
-    if entry.child.seed is not none {
-      usual.push(none)
-      continue
+    if child.seed is some(seed) {
+      entries.push(make_entry(child, seed, edit cache))
+    } else {
+      entry = first_free_entry(set_seed, at, child, taken, edit cache)
+      entries.push(entry)
+      taken.push(entry)
     }
-
-    instead = random_entry(set_seed, at, entry.child, usual, known: entry)
-    if instead.recipe != entry.recipe { lost.push(instead) }
-    usual.push(instead)
   }
 
-  lost
+  entries
 }
 
-// Makes the entry of a child whose line has `seed`, or fails if it repeats one that's taken.
-fn chosen_entry(seed: u64, child: Child, taken: [Entry?]) -> Entry {
-  proved require child.seed == seed
-  claim if succeeds { suits(result, child) and differs_from_all(result, taken) }
-  claim if succeeds { follows_recipe(result) }
-
-  recipe = Recipe { seed, field_count: child.field_count, level: child.level }
-  farm_name = names.farm_name(recipe)
-  made = maker.make(recipe) catch maker.NoPuzzle(_) { fail NoChosenPuzzle { seed } }
-
-  for place in taken {
-    other = place else continue
-    if other.made.farm.fields == made.farm.fields { fail Repeat.map(child.line, other.child.line) }
-    if other.farm_name == farm_name { fail Repeat.farm_name(child.line, other.child.line) }
-  }
-
-  Entry { child, recipe, farm_name, made }
-}
-
-// Makes the entry of the child in place `at`, who has no seed. Only the chosen puzzles and those
-// before it are taken, so more children with no seed can be added at the end.
+// Tries the seeds that the set offers to the child in place `at`, until one repeats nothing.
 //
 // A farm whose name is taken is dropped and not renamed, since its options have to make it again.
 // At most 39 of the 640 names are taken, so this seldom needs a second try.
-//
-// `known` only saves making its puzzle a second time, which is slow.
-fn random_entry(
+fn first_free_entry(
   set_seed: u64,
   at: Size,
   child: Child,
-  taken: [Entry?],
-  known: Entry? = none,
+  taken: [Entry],
+  edit cache: PuzzleCache,
 ) -> Entry {
   proved require child.seed is none
-  proved require if known is some(entry) { suits(entry, child) and follows_recipe(entry) }
-  claim if succeeds { suits(result, child) and differs_from_all(result, taken) }
-  claim if succeeds { is_first_free(result, set_seed, at, taken) }
+  claim if succeeds {
+    suits(result, child) and is_first_free(result, set_seed, at, taken)
+  }
 
   var rng = random.stream(set_seed, at)
   spec var tries = 0
@@ -154,23 +147,41 @@ fn random_entry(
 
     seed = u64(rng.below(seed_count))
     spec tries += 1
-    recipe = Recipe { seed, field_count: child.field_count, level: child.level }
 
     // This names the number of tries that `is_first_free` asks for.
-    prove recipe == offer(set_seed, at, Tries { count: tries - 1 }.count, child)
-    farm_name = names.farm_name(recipe)
-    if taken.any(place => place is some(other) and other.farm_name == farm_name) { continue }
+    prove recipe_for(child, seed) == offer(set_seed, at, Tries { count: tries - 1 }.count, child)
 
-    made = if known is some(same) and same.recipe == recipe {
-      same.made
-    } else {
-      maker.make(recipe)
-    }
+    // A name is quick to find, so this saves making a puzzle that would be dropped.
+    farm_name = names.farm_name(recipe_for(child, seed))
+    if taken.any(other => other.farm_name == farm_name) { continue }
 
-    if taken.any(place => place is some(other) and other.made.farm.fields == made.farm.fields) {
-      continue
-    }
-
-    return Entry { child, recipe, farm_name, made }
+    entry = make_entry(child, seed, edit cache)
+    if find_repeat(entry, taken) is none { return entry }
   }
+}
+
+fn recipe_for(child: Child, seed: u64) -> Recipe {
+  Recipe { seed, field_count: child.field_count, level: child.level }
+}
+
+fn make_entry(child: Child, seed: u64, edit cache: PuzzleCache) -> Entry {
+  proved require child.seed is none or child.seed == seed
+  claim if succeeds { suits(result, child) and follows_recipe(result) }
+  claim if succeeds { result.recipe.seed == seed }
+
+  recipe = recipe_for(child, seed)
+  Entry { child, recipe, farm_name: names.farm_name(recipe), made: cache.make(recipe) }
+}
+
+// Finds the first of `others` that has the entry's map or its farm name.
+fn find_repeat(entry: Entry, others: [Entry]) -> Repeat? {
+  claim (result is none) == differs_from_all(entry, others)
+
+  for other in others {
+    (line, earlier_line) = (entry.child.line, other.child.line)
+    if other.made.farm.fields == entry.made.farm.fields { return :map(line, earlier_line) }
+    if other.farm_name == entry.farm_name { return :farm_name(line, earlier_line) }
+  }
+
+  none
 }

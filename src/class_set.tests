@@ -31,7 +31,8 @@ test "a name or a map that's taken is passed over" {
   child = sams(1)[0]
   [other, first] = make(1, sams(2)).entries else panic("there are two children")
   taken = each(Entry { ..other, farm_name: first.farm_name }, Entry { ..other, made: first.made })
-  second = random_entry(1, 1, child, [taken])
+  var cache = PuzzleCache.new()
+  second = first_free_entry(1, 1, child, [taken], edit cache)
   expect second.farm_name != first.farm_name and second.made.farm != first.made.farm
 }
 

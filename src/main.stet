@@ -145,7 +145,7 @@ fn run_class(options: Options, recipe: Recipe, list: Path) -> u8 {
     io.print_error("{entry.child.name}: {entry.farm_name}: {entry.recipe.options()}")
   }
 
-  for entry in set.lost {
+  for entry in set.moved {
     who = "line {entry.child.line}, {entry.child.name}"
     what = "{entry.farm_name}: {entry.recipe.options()}"
     io.print_error("Moved by a line's seed: {who}, would have had {what}")

@@ -25,20 +25,9 @@ spec fn follows_recipe(entry: Entry) -> Bool {
     and entry.made == made
 }
 
-// Each place that's filled has the right entry for its child, and none repeats an earlier one.
-spec fn is_sound(places: [Entry?], children: [Child]) -> Bool {
-  places.size <= children.size and every at, place in places {
-    if place is some(entry) {
-      suits(entry, children[at]) and follows_recipe(entry) and differs_from_all(entry, places[..at])
-    }
-  }
-}
-
-spec fn differs_from_all(entry: Entry, places: [Entry?]) -> Bool {
-  every place in places {
-    if place is some(other) {
-      other.farm_name != entry.farm_name and other.made.farm.fields != entry.made.farm.fields
-    }
+spec fn differs_from_all(entry: Entry, others: [Entry]) -> Bool {
+  every other in others {
+    other.farm_name != entry.farm_name and other.made.farm.fields != entry.made.farm.fields
   }
 }
 
@@ -52,6 +41,28 @@ spec fn choose_alike(a: Child, b: Child) -> Bool {
     or (maker.make(first) returns one
       and maker.make(second) returns other
       and one.farm.fields == other.farm.fields)
+}
+
+spec fn has_repeat(children: [Child]) -> Bool {
+  any at, child in children {
+    any other in children[..at] { choose_alike(child, other) }
+  }
+}
+
+// `chosen` has an entry for each child with a seed, and no others.
+spec fn are_chosen(chosen: [Entry], children: [Child]) -> Bool {
+  has_no_others = every entry in chosen {
+    children.has(entry.child)
+      and entry.child.seed is not none
+      and suits(entry, entry.child)
+      and follows_recipe(entry)
+  }
+
+  has_no_others and every child in children {
+    if child.seed is not none {
+      any entry in chosen { entry.child == child }
+    }
+  }
 }
 
 // The generator of the child in place `at`, once it has offered this many seeds.
@@ -68,18 +79,17 @@ spec fn offer(set_seed: u64, at: Size, tries: Int, child: Child) -> Recipe {
   Recipe { seed: u64(seed), field_count: child.field_count, level: child.level }
 }
 
-spec fn is_taken(recipe: Recipe, taken: [Entry?]) -> Bool {
-  any place in taken {
-    place is some(other)
-      and (other.farm_name == names.farm_name(recipe)
-        or (maker.make(recipe) returns made and other.made.farm.fields == made.farm.fields))
+spec fn is_taken(recipe: Recipe, taken: [Entry]) -> Bool {
+  any other in taken {
+    other.farm_name == names.farm_name(recipe)
+      or (maker.make(recipe) returns made and other.made.farm.fields == made.farm.fields)
   }
 }
 
 spec data Tries { count: Int }  // A bare Int would stop at 64 bits.
 
 // The entry has the first puzzle that's offered to place `at` whose map and farm name aren't taken.
-spec fn is_first_free(entry: Entry, set_seed: u64, at: Size, taken: [Entry?]) -> Bool {
+spec fn is_first_free(entry: Entry, set_seed: u64, at: Size, taken: [Entry]) -> Bool {
   follows_recipe(entry) and differs_from_all(entry, taken) and any tries: Tries {
     tries.count >= 0
       and entry.recipe == offer(set_seed, at, tries.count, entry.child)
@@ -89,35 +99,39 @@ spec fn is_first_free(entry: Entry, set_seed: u64, at: Size, taken: [Entry?]) ->
   }
 }
 
-// `usual` is what each child with no seed would get if the other lines ruled nothing out.
-spec fn is_usual(usual: [Entry?], set_seed: u64, entries: [Entry]) -> Bool {
-  usual.size <= entries.size and every at, place in usual {
-    if place is some(entry) {
-      entries[at].child.seed is none
-        and entry.child == entries[at].child
-        and is_first_free(entry, set_seed, at, usual[..at])
-    } else {
-      entries[at].child.seed is not none
-    }
+// The entries of the children who have no seed.
+spec fn unchosen(entries: [Entry]) -> [Entry] { entries.filter(entry => entry.child.seed is none) }
+
+// The entries suit the first children. Each with no seed has the first puzzle that's free of those
+// that are ruled out, and of those that went to earlier children with no seed.
+spec fn is_handed_out(
+  entries: [Entry],
+  set_seed: u64,
+  children: [Child],
+  ruled_out: [Entry],
+) -> Bool {
+  entries.size <= children.size and every at, entry in entries {
+    suits(entry, children[at])
+      and follows_recipe(entry)
+      and if entry.child.seed is none {
+        is_first_free(entry, set_seed, at, ruled_out + unchosen(entries[..at]))
+      }
   }
 }
 
 // Those of `usual` that aren't what their children got, in order.
-spec fn not_given(usual: [Entry?], entries: [Entry]) -> [Entry] {
-  place = usual.last() else return []
+spec fn moved_among(usual: [Entry], entries: [Entry]) -> [Entry] {
+  entry = usual.last() else return []
   at = usual.size - 1
-  before = not_given(usual[..at], entries)
-  if place is some(entry) and entries.get(at)?.recipe != entry.recipe {
-    before + [entry]
-  } else {
-    before
-  }
+  before = moved_among(usual[..at], entries)
+  if entries.get(at)?.recipe != entry.recipe { before + [entry] } else { before }
 }
 
-spec fn are_lost(lost: [Entry], set_seed: u64, entries: [Entry]) -> Bool {
-  any usual: List<Entry?> {
-    usual.size == entries.size
-      and is_usual(usual, set_seed, entries)
-      and lost == not_given(usual, entries)
+// `moved` has what the children would get if nothing were ruled out, wherever they got another.
+spec fn are_moved(moved: [Entry], set_seed: u64, children: [Child], entries: [Entry]) -> Bool {
+  any usual: List<Entry> {
+    usual.size == children.size
+      and is_handed_out(usual, set_seed, children, [])
+      and moved == moved_among(usual, entries)
   }
 }
