@@ -6,6 +6,62 @@ import ./reader
 import ./svg
 
 fn with_tool(scene: fn()) { scenarios.run(main, autostart: false, files: [], scene) }
+fn saved(path: Str) -> Text { read_file(path) else panic("there's no {path}") }
+fn square_count(key_page: Str) -> Int { reader.labels(key_page).count(label => label.is_square) }
+
+// The sheet has one answer, which is the key's.
+fn check_key_solves(key_page: Str, sheet_page: Str) {
+  given = reader.patches(sheet_page)
+  expect maps.answers(reader.neighbors(given), given.map(field => field.paint))
+    == [reader.patches(key_page).map(field => field.paint)]
+}
+
+// A set's pictures, and what standard error said of it.
+data SavedSet {
+  sheets: List<Text>,
+  keys: List<Text>,
+  heading: Text,
+  child_lines: List<Text>,
+  warnings: List<Text>,
+}
+
+fn make_set(list: Str, options: Str) -> SavedSet {
+  write_file("class.txt", list)
+  read_set(run_command("--class class.txt {options} --out sheets.html --key keys.html"))
+}
+
+// Fails the test unless the run saved a sheet and a key for each child in class.txt.
+fn read_set(result: CommandResult) -> SavedSet {
+  expect result.exit_code == 0 and result.stdout == ""
+  child_count = saved("class.txt").lines().count(line => not line.is_blank())
+  (sheets, keys) = (pictures_in("sheets.html"), pictures_in("keys.html"))
+  expect sheets.size == child_count and keys.size == child_count
+
+  lines = result.stderr.lines().map(line => Text(line))
+  (child_lines, warnings) = (lines[1..=child_count], lines[1 + child_count..])
+  SavedSet { sheets, keys, heading: lines[0], child_lines, warnings }
+}
+
+fn pictures_in(path: Str) -> List<Text> { svg.pages(saved(path)).flat_map(page => page) }
+
+// The set is for these names, levels and sizes, and nobody was moved.
+fn SavedSet.check(self, asked: [(Text, Level, Int)]) {
+  expect @sheets.size == asked.size and @warnings == []
+  for at, (child, level, field_count) in asked {
+    (sheet_page, key_page, line) = (@sheets[at], @keys[at], @child_lines[at])
+    (farm_name, given) = (reader.texts(sheet_page)[0], reader.patches(sheet_page))
+    options = line.strip_prefix("{child}: {farm_name}: ") else panic("{line} is wrong")
+    expect options.ends_with(" --fields {field_count} --level {level.name}")
+    expect reader.texts(sheet_page)[2] == child and given.size == field_count
+    expect reader.texts(key_page)[..3] == ["Key to {farm_name}", options, child]
+    expect level.fewest_pairs <= square_count(key_page) <= level.most_pairs
+    check_key_solves(key_page, sheet_page)
+
+    // A spoiled sheet can be replaced.
+    alone = run_command(options)
+    expect alone.stderr == "{farm_name}: {options}\n" and reader.patches(alone.stdout) == given
+  }
+}
 
 test "it prints a sheet, and the options that make it again" with scenarios {
   with_tool(() => {
@@ -32,10 +88,9 @@ test "the short options save a sheet and its key" with scenarios {
   with_tool(() => {
     expect run_command("-s 7 -n 18 -l easy -o sheet.svg -k key.svg")
       == CommandResult { stderr: "Gooseberry Spring Farm: --seed 7 --fields 18 --level easy\n" }
-    given = reader.patches(saved("sheet.svg"))
-    expect given.size == 18 and reader.texts(saved("key.svg"))[0] == "Key to Gooseberry Spring Farm"
-    expect maps.answers(reader.neighbors(given), given.map(field => field.paint))
-      == [reader.patches(saved("key.svg")).map(field => field.paint)]
+    expect reader.patches(saved("sheet.svg")).size == 18
+    expect reader.texts(saved("key.svg"))[0] == "Key to Gooseberry Spring Farm"
+    check_key_solves(saved("key.svg"), saved("sheet.svg"))
   })
 }
 
@@ -48,8 +103,8 @@ test "it makes the level that's asked for, and a medium one if none is" with sce
   )
   with_tool(() => {
     result = run_command("--seed 3 --fields 24 --key key.svg {option}")
-    key_page = read_file("key.svg") else panic("there's no key")
-    expect fewest_pairs <= reader.labels(key_page).count(label => label.is_square) <= most_pairs
+    key_page = saved("key.svg")
+    expect fewest_pairs <= square_count(key_page) <= most_pairs
 
     options = "--seed 3 --fields 24 --level {level}"
     name = reader.texts(result.stdout)[0]
@@ -86,8 +141,8 @@ test "a sheet that can't be saved exits with 1" with scenarios {
 test "the key belongs to the sheet, even when the seed is new" with scenarios {
   with_tool(() => {
     expect run_command("--out sheet.svg --key key.svg").exit_code == 0
-    given = reader.patches(read_file("sheet.svg") else "")
-    solved = reader.patches(read_file("key.svg") else "")
+    given = reader.patches(saved("sheet.svg"))
+    solved = reader.patches(saved("key.svg"))
     expect given.size == 30 and solved.size == 30
     for at, field in given {
       expect field.corners == solved[at].corners
@@ -155,46 +210,21 @@ test "files that are already there are replaced" with scenarios {
   })
 }
 
-fn saved(path: Str) -> Text { read_file(path) else panic("there's no {path}") }
-fn pictures(document: Str) -> List<Text> { svg.pages(document).flat_map(page => page) }
-fn square_count(key_page: Str) -> Int { reader.labels(key_page).count(label => label.is_square) }
+const three_lines = "Ada, easy, 18\nBen\nChloe, hard\n"
 
-// Reads a set's documents and standard error, which should be for these names, levels and sizes.
-fn check_set(sheets: [Text], keys: [Text], stderr: Str, asked: [(Text, Level, Int)]) {
-  lines = stderr.lines()[1..]
-  expect sheets.size == asked.size and keys.size == asked.size and lines.size == asked.size
-  for at, (child, level, field_count) in asked {
-    (farm_name, given) = (reader.texts(sheets[at])[0], reader.patches(sheets[at]))
-    options = lines[at].strip_prefix("{child}: {farm_name}: ") else panic("{lines[at]} is wrong")
-    expect options.ends_with(" --fields {field_count} --level {level.name}")
-    expect reader.texts(sheets[at])[2] == child and given.size == field_count
-    expect reader.texts(keys[at])[..3] == ["Key to {farm_name}", options, child]
-    expect level.fewest_pairs <= square_count(keys[at]) <= level.most_pairs
-    expect maps.answers(reader.neighbors(given), given.map(field => field.paint))
-      == [reader.patches(keys[at]).map(field => field.paint)]
-
-    // A spoiled sheet can be replaced.
-    alone = run_command(options)
-    expect alone.stderr == "{farm_name}: {options}\n" and reader.patches(alone.stdout) == given
-  }
-}
+const three_children: List<(Text, Level, Int)> = [
+  ("Ada", :easy, 18),
+  ("Ben", :medium, 30),
+  ("Chloe", :hard, 30),
+]
 
 test "a class of three gets three sheets and two pages of keys" with scenarios {
   with_tool(() => {
-    write_file("class.txt", "Ada, easy, 18\nBen\nChloe, hard\n")
-    result = run_command("--class class.txt --seed 7 --out sheets.html --key keys.html")
-    expect result.exit_code == 0 and result.stdout == ""
-    expect result.stderr.starts_with("Class: --seed 7 --fields 30 --level medium\n")
-
-    (sheets, keys) = (saved("sheets.html"), saved("keys.html"))
-    expect svg.pages(sheets).map(page => page.size) == [1, 1, 1]
-    expect svg.pages(keys).map(page => page.size) == [2, 1]
-    asked: List<(Text, Level, Int)> = [
-      ("Ada", :easy, 18),
-      ("Ben", :medium, 30),
-      ("Chloe", :hard, 30),
-    ]
-    check_set(pictures(sheets), pictures(keys), result.stderr, asked)
+    set = make_set(three_lines, "--seed 7")
+    set.check(three_children)
+    expect set.heading == "Class: --seed 7 --fields 30 --level medium"
+    expect svg.pages(saved("sheets.html")).map(page => page.size) == [1, 1, 1]
+    expect svg.pages(saved("keys.html")).map(page => page.size) == [2, 1]
   })
 }
 
@@ -203,24 +233,21 @@ test "an untidy list takes what it leaves out from the options" with scenarios {
     write_file("class.txt", "\u{feff}Sam,,\r\n\r\n  Sam , Easy \r\nZoë <Zo> O'Neil & Co,,80")
     options = "--class class.txt --seed 2 --level hard --fields 24"
     result = run_command("{options} --out sheets.html")
-    expect result.exit_code == 0 and result.stdout == ""
-    expect result.stderr.starts_with("Class: --seed 2 --fields 24 --level hard\n")
     expect run_command("{options} --key keys.html")
       == CommandResult { stdout: saved("sheets.html"), stderr: result.stderr }
 
-    asked: List<(Text, Level, Int)> = [
-      ("Sam", :hard, 24),
-      ("Sam", :easy, 24),
-      ("Zoë <Zo> O'Neil & Co", :hard, 80),
-    ]
-    check_set(pictures(saved("sheets.html")), pictures(saved("keys.html")), result.stderr, asked)
+    set = read_set(result)
+    set.check([("Sam", :hard, 24), ("Sam", :easy, 24), ("Zoë <Zo> O'Neil & Co", :hard, 80)])
+    expect set.heading == "Class: --seed 2 --fields 24 --level hard"
   })
 }
 
 test "a lone heading is taken as a child" with scenarios {
   with_tool(() => {
-    lines = lines_of_set("Name\nAda\n", "--seed 7", [("Name", :medium, 30), ("Ada", :medium, 30)])
-    expect lines[0] == "Name: Daisy End Farm: --seed 700576482179 --fields 30 --level medium"
+    set = make_set("Name\nAda\n", "--seed 7")
+    set.check([("Name", :medium, 30), ("Ada", :medium, 30)])
+    expect set.child_lines[0]
+      == "Name: Daisy End Farm: --seed 700576482179 --fields 30 --level medium"
   })
 }
 
@@ -234,53 +261,40 @@ test "a set with no seed is new, and its options make it again" with scenarios {
   })
 }
 
-// Makes a set, checks it, and returns the children's lines from standard error.
-fn lines_of_set(list: Str, options: Str, asked: [(Text, Level, Int)]) -> List<Text> {
-  write_file("class.txt", list)
-  result = run_command("--class class.txt {options} --out sheets.html --key keys.html")
-  expect result.exit_code == 0 and result.stdout == ""
-  check_set(pictures(saved("sheets.html")), pictures(saved("keys.html")), result.stderr, asked)
-  result.stderr.lines()[1..].map(line => Text(line))
-}
-
 test "a line's seed chooses its puzzle, whatever the set's seed is" with scenarios {
   with_tool(() => {
-    lines = lines_of_set(
-      "Ada, easy, 18, 700576482179\nBen\nChloe, hard\n",
-      "--seed {each(99, 7)}",
-      [("Ada", :easy, 18), ("Ben", :medium, 30), ("Chloe", :hard, 30)],
-    )
-    expect lines[0] == "Ada: Buttercup Meadow Farm: --seed 700576482179 --fields 18 --level easy"
+    set = make_set("Ada, easy, 18, 700576482179\nBen\nChloe, hard\n", "--seed {each(99, 7)}")
+    set.check(three_children)
+    expect set.child_lines[0]
+      == "Ada: Buttercup Meadow Farm: --seed 700576482179 --fields 18 --level easy"
   })
 }
 
 test "a line with a seed may take its level and size from the options" with scenarios {
   with_tool(() => {
-    options = "--seed 5 --level hard --fields 20"
-    lines = lines_of_set("Ada\nBen, , , 7\n", options, [("Ada", :hard, 20), ("Ben", :hard, 20)])
-    expect lines[1] == "Ben: Duckling Valley Farm: --seed 7 --fields 20 --level hard"
+    set = make_set("Ada\nBen, , , 7\n", "--seed 5 --level hard --fields 20")
+    set.check([("Ada", :hard, 20), ("Ben", :hard, 20)])
+    expect set.child_lines[1] == "Ben: Duckling Valley Farm: --seed 7 --fields 20 --level hard"
   })
 }
 
 test "a line may have the smallest seed or the largest" with scenarios {
   with_tool(() => {
     list = "Ada,easy,15,0\r\nBen, Medium, 80 ,  18446744073709551615 \r\n"
-    lines = lines_of_set(list, "", [("Ada", :easy, 15), ("Ben", :medium, 80)])
-    expect lines[0].ends_with(": --seed 0 --fields 15 --level easy")
-    expect lines[1]
+    set = make_set(list, "")
+    set.check([("Ada", :easy, 15), ("Ben", :medium, 80)])
+    expect set.child_lines[0].ends_with(": --seed 0 --fields 15 --level easy")
+    expect set.child_lines[1]
       == "Ben: Heron Brook Farm: --seed 18446744073709551615 --fields 80 --level medium"
   })
 }
 
 test "a child whose seed is missing or empty gets a puzzle from the set's seed" with scenarios {
-  list = each("Ada, easy, 18\nBen\nChloe, hard\n", "Ada, easy, 18,\nBen,,, \nChloe, hard\n")
+  list = each(three_lines, "Ada, easy, 18,\nBen,,, \nChloe, hard\n")
   with_tool(() => {
-    asked: List<(Text, Level, Int)> = [
-      ("Ada", :easy, 18),
-      ("Ben", :medium, 30),
-      ("Chloe", :hard, 30),
-    ]
-    expect lines_of_set(list, "--seed 7", asked) == [
+    set = make_set(list, "--seed 7")
+    set.check(three_children)
+    expect set.child_lines == [
       "Ada: Buttercup Meadow Farm: --seed 700576482179 --fields 18 --level easy",
       "Ben: Thistle Wood Farm: --seed 725568348601 --fields 30 --level medium",
       "Chloe: Hedgehog Corner Farm: --seed 694449126409 --fields 30 --level hard",
@@ -315,28 +329,19 @@ test "a line takes just the seeds that --seed takes" with scenarios {
   })
 }
 
-// Returns what's said after the children's lines, of which there should be `child_count`.
-fn warnings(list: Str, options: Str, child_count: Size) -> List<Text> {
-  write_file("class.txt", list)
-  result = run_command("--class class.txt {options} --out sheets.html --key keys.html")
-  expect result.exit_code == 0 and result.stdout == ""
-  expect pictures_in("sheets.html") == child_count and pictures_in("keys.html") == child_count
-  result.stderr.lines()[1 + child_count..].map(line => Text(line))
-}
-
-fn pictures_in(path: Str) -> Int { saved(path).count("<svg ") }
-
 test "a child who's moved by a line's seed is named, with options that remake the lost key"
     with scenarios {
   with_tool(() => {
     list = "Ada, easy, 18\nBen\nChloe, hard\n"
-    expect warnings(list, "--seed 7", 3) == []
-    held = pictures(saved("keys.html"))[2]
+    earlier = make_set(list, "--seed 7")
+    expect earlier.warnings == []
+    held = earlier.keys[2]
 
     options = "--seed 694449126409 --fields 30 --level hard"
-    expect warnings("{list}Dev, easy, 15, 15\n", "--seed 7", 4)
+    later = make_set("{list}Dev, easy, 15, 15\n", "--seed 7")
+    expect later.warnings
       == ["Moved by a line's seed: line 3, Chloe, would have had Hedgehog Corner Farm: {options}"]
-    expect reader.texts(pictures(saved("sheets.html"))[2])[0] == "Otter Bridge Farm"
+    expect reader.texts(later.sheets[2])[0] == "Otter Bridge Farm"
 
     expect run_command("{options} --key key.svg").exit_code == 0
     remade = saved("key.svg")
@@ -349,7 +354,7 @@ test "a child who's moved by a line's seed is named, with options that remake th
 test "a child who's only moved because another was is named too" with scenarios {
   with_tool(() => {
     list = "Ada\nBen\nChloe\nEve\nDev, , , 716956411440\n"
-    expect warnings(list, "--seed 41 --fields 15 --level easy", 5) == [
+    expect make_set(list, "--seed 41 --fields 15 --level easy").warnings == [
       "Moved by a line's seed: line 1, Ada, would have had Poppy Mill Farm: --seed 716956411440 --fields 15 --level easy",
       "Moved by a line's seed: line 3, Chloe, would have had Primrose Corner Farm: --seed 737253968218 --fields 15 --level easy",
     ]
@@ -359,7 +364,7 @@ test "a child who's only moved because another was is named too" with scenarios 
 test "a moved child's line number counts blank lines, and a line with a seed keeps its place"
     with scenarios {
   with_tool(() => {
-    expect warnings("Dev, easy, 18, 725568348601\n\nAda, easy, 18\n", "--seed 7", 2) == [
+    expect make_set("Dev, easy, 18, 725568348601\n\nAda, easy, 18\n", "--seed 7").warnings == [
       "Moved by a line's seed: line 3, Ada, would have had Pumpkin Corner Farm: --seed 725568348601 --fields 18 --level easy",
     ]
   })
@@ -367,12 +372,9 @@ test "a moved child's line number counts blank lines, and a line with a seed kee
 
 test "maps that only resemble each other are accepted, and move nobody" with scenarios {
   with_tool(() => {
-    lines = lines_of_set("Ben, easy, 30, 7\nCy, easy, 31, 7\nChloe, hard\n", "--seed 7", [
-      ("Ben", :easy, 30),
-      ("Cy", :easy, 31),
-      ("Chloe", :hard, 30),
-    ])
-    expect lines[2..]
+    set = make_set("Ben, easy, 30, 7\nCy, easy, 31, 7\nChloe, hard\n", "--seed 7")
+    set.check([("Ben", :easy, 30), ("Cy", :easy, 31), ("Chloe", :hard, 30)])
+    expect set.child_lines[2..]
       == ["Chloe: Hedgehog Corner Farm: --seed 694449126409 --fields 30 --level hard"]
   })
 }
@@ -381,9 +383,10 @@ test "a line that's taken out changes the puzzles below it, and nobody is named 
     with scenarios {
   with_tool(() => {
     // With Ben's line between these, Chloe gets Hedgehog Corner Farm.
-    list = "Ada, easy, 18\nChloe, hard\n"
-    lines = lines_of_set(list, "--seed 7", [("Ada", :easy, 18), ("Chloe", :hard, 30)])
-    expect lines[1..] == ["Chloe: Sparrow Gate Farm: --seed 725568348601 --fields 30 --level hard"]
+    set = make_set("Ada, easy, 18\nChloe, hard\n", "--seed 7")
+    set.check([("Ada", :easy, 18), ("Chloe", :hard, 30)])
+    expect set.child_lines[1..]
+      == ["Chloe: Sparrow Gate Farm: --seed 725568348601 --fields 30 --level hard"]
   })
 }
 
@@ -505,65 +508,43 @@ fn refusal(code: u8, list: [u8], options: Str) -> Text {
   result.stderr
 }
 
-test "a wrong list exits with 2" with scenarios {
+test "a wrong list exits with 2, and says what's wrong with it" with scenarios {
   stems = "Al Bel Cor Dan El Fen Gal".words().list()
   crowd = stems.flat_map(stem => "a ia o en is y".words().map(ending => "{stem}{ending}\n"))
+  wrong_seed = "the seed must be a whole number from 0 to 18446744073709551615, in digits alone"
+  too_many_parts = "expected at most a name, a level, a number of fields and a seed"
+  semicolon = "the name has a semicolon, and a line's parts need commas between them"
+  must_differ = "and each child needs a different one"
   (list, message): (Text, Text) = each(
     ("Ada\n\nBen, tricky\nChloe, easy, 14\n", "line 3: the level must be easy, medium or hard"),
     ("Ada, easy, 80\n, easy, 20\n", "line 2: the name is missing"),
     (crowd[..41].join(""), "line 41: a class can have at most 40 children"),
     ("\n  \n", "it has no children"),
-  )
-  outputs = each("", "--out old.html --key new.html", "--out new.html --key old.html")
-  with_tool(() => {
-    expect refusal(2, list, "--class class.txt --seed 1 {outputs}")
-      == "four-paints: the list is wrong: {message}\n"
-  })
-}
-
-test "a wrong seed, a fifth part, or a map or farm name that's chosen twice exits with 2"
-    with scenarios {
-  wrong_seed = "the seed must be a whole number from 0 to 18446744073709551615, in digits alone"
-  (list, message): (Text, Text) = each(
     ("Ada, easy, 18, 12\n\nBen, easy, 18, 12x\n", "line 3: {wrong_seed}"),
     (
       "Ada, easy, 18, 12\nBen, easy, 18, 18446744073709551616\nChloe, , , -1\n",
       "line 2: {wrong_seed}",
     ),
-    (
-      "Ada, easy, 18, 12\nBen, easy, 18, 13, 14\n",
-      "line 2: expected at most a name, a level, a number of fields and a seed",
-    ),
+    ("Ada, easy, 18, 12\nBen, easy, 18, 13, 14\n", "line 2: {too_many_parts}"),
+    ("Ada;easy;18\r\nBen;;\r\n", "line 1: {semicolon}"),
+    ("Ada, easy, 18\n\nAlexandria Montgomery;medium;30;700576482179\n", "line 3: {semicolon}"),
     (
       "\nAda, , , 7\nBen\n\nChloe, medium, 30, 007\n",
-      "line 5: the map is the same as on line 2, and each child needs a different one",
+      "line 5: the map is the same as on line 2, {must_differ}",
     ),
     (
       "Ada, easy, 18, 27\n\nBen, medium, 18, 27\n",
-      "line 3: the map is the same as on line 1, and each child needs a different one",
+      "line 3: the map is the same as on line 1, {must_differ}",
     ),
     (
       "Ada, easy, 18, 4\nBen, medium, 18, 57\n",
-      "line 2: the farm name is the same as on line 1, and each child needs a different one",
+      "line 2: the farm name is the same as on line 1, {must_differ}",
     ),
   )
   outputs = each("", "--out old.html --key new.html", "--out new.html --key old.html")
   with_tool(() => {
-    expect refusal(2, list, "--class class.txt --seed 1 {outputs}")
+    expect refusal(2, list, "--class class.txt --seed {each(1, 7)} {outputs}")
       == "four-paints: the list is wrong: {message}\n"
-  })
-}
-
-test "a list with semicolons exits with 2" with scenarios {
-  (list, line): (Text, Int) = each(
-    ("Ada;easy;18\r\nBen;;\r\n", 1),
-    ("Ada, easy, 18\n\nAlexandria Montgomery;medium;30;700576482179\n", 3),
-  )
-  outputs = each("", "--out old.html --key new.html", "--out new.html --key old.html")
-  message = "the name has a semicolon, and a line's parts need commas between them"
-  with_tool(() => {
-    expect refusal(2, list, "--class class.txt --seed 7 {outputs}")
-      == "four-paints: the list is wrong: line {line}: {message}\n"
   })
 }
 
