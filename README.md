@@ -144,7 +144,7 @@ printed at full size. Nor do they say that a puzzle is ever found.
   by trying every paint, and follow the key's numbers and words. They check the legend, the pictures
   of the rules and of a pair, and that no words overlap or leave the page, by an estimate of their width.
 - **A set's documents.** Tests check that each sheet is the usual one with a name, and that the key
-  with that name solves it. test/print.sh measures the widest names and the smallest type in Chromium,
+  with that name solves it. test/screen.py measures the widest names and the smallest type in Chromium,
   and test/paper.py has it print forty children's pages as a PDF, on A4 and Letter. No other browser
   has been tried. A letter under a tall stack of accents may be cut off.
 - **The list.** Reading it, that a line takes the same seeds as `--seed`, which lines a message names,
@@ -157,7 +157,7 @@ printed at full size. Nor do they say that a puzzle is ever found.
 - **A black and white copy.** test/copies.py has Chromium print sheets and keys, single and in a set,
   as PDFs on Letter, and show them at 300%. It copies that so that a gray under 128 is black and the
   rest white. Then it finds each border, and in each painted field, box and dab, its own hatching and
-  no other. test/print.sh does the same for pages on the screen. Both are skipped where there's no
+  no other. test/screen.py does the same for pages on the screen. Both are skipped where there's no
   Chromium. Nothing has been tried on a real printer or copier.
 - **The size of a print job.** test/paper.py checks that Chromium's PDF of a single sheet or key is
   under 2 MB, and of a document for forty children under 30 MB. The largest take about 0.2 and 5 MB.

@@ -1,4 +1,4 @@
-# Drives Chromium for the scripts that print, and reads where its PDFs put each picture.
+# Drives Chromium for the scripts that look at pages, and reads where its PDFs put each picture.
 import base64
 import json
 import os
@@ -10,7 +10,9 @@ import sys
 import zlib
 from pathlib import Path
 
-MM_PER_POINT = 25.4 / 72
+MM_PER_INCH = 25.4
+MM_PER_POINT = MM_PER_INCH / 72
+PAPERS = {"A4": (210, 297), "Letter": (215.9, 279.4)}  # in mm
 
 
 # Skips the script if there's no Chromium.
@@ -77,10 +79,19 @@ class Browser:
         assert "exceptionDetails" not in answer, answer["exceptionDetails"]
         return answer["result"].get("value")
 
-    # It prints on Letter, with the usual margins.
-    def print_to_pdf(self, file, pages=""):
-        self.open(Path(file).resolve().as_uri())
-        return base64.b64decode(self.call("Page.printToPDF", pageRanges=pages)["data"])
+    def open_file(self, file, fragment=""):
+        self.open(Path(file).resolve().as_uri() + fragment)
+
+    # Lets `run` call the functions of faults.js, until another page is opened.
+    def load_checks(self):
+        self.run((Path(__file__).parent / "faults.js").read_text(encoding="utf-8"))
+
+    # It prints as a browser does by default, with the usual margins, a header and a footer.
+    def print_to_pdf(self, file, paper="Letter", pages=""):
+        self.open_file(file)
+        width, height = (length / MM_PER_INCH for length in PAPERS[paper])
+        options = {"paperWidth": width, "paperHeight": height, "displayHeaderFooter": True}
+        return base64.b64decode(self.call("Page.printToPDF", pageRanges=pages, **options)["data"])
 
 
 # Yields where the white ground of each picture is, as its left, bottom, width and height in mm.

@@ -1,32 +1,31 @@
 #!/usr/bin/env python3
 # Has Chromium print the built program's pages as PDFs and show them at 300%, and checks a black and
-# white copy of that by print.js. A page can look right on the screen, and lose detail as it's printed.
+# white copy of that by faults.js. A page can look right on the screen, and lose detail as it's printed.
 import json
-import os
-import subprocess
 import time
 from pathlib import Path
 
-from chromium import Browser, pages_of
+from chromium import PAPERS, Browser, pages_of
+from program import make_set, make_single
 
-CHECKS = (Path(__file__).parent / "print.js").read_text()
 PATIENCE = 60  # in seconds
 
 
 def check_page(file, number, pictures_per_page):
-    pdf = printer.print_to_pdf(file, pages=str(number + 1))
+    pdf = printer.print_to_pdf(file, "Letter", pages=str(number + 1))
     [pictures] = pages_of(pdf)
     assert pictures
     first = number * pictures_per_page
+    _, paper_height = PAPERS["Letter"]
     places = [
-        {"picture": first + at, "left": 10 * left, "top": 10 * (279.4 - bottom - height)}
+        {"picture": first + at, "left": 10 * left, "top": 10 * (paper_height - bottom - height)}
         for at, (left, bottom, _, height) in enumerate(pictures)
     ]
 
     Path("page.pdf").write_bytes(pdf)
     viewer.open("about:blank")
-    viewer.open(Path("page.pdf").resolve().as_uri() + "#zoom=300&toolbar=0")
-    printer.run(CHECKS)
+    viewer.open_file("page.pdf", "#zoom=300&toolbar=0")
+    printer.load_checks()
 
     # The viewer doesn't say when it has finished, so faults only count once the picture stays put.
     seen, deadline = None, time.monotonic() + PATIENCE
@@ -42,19 +41,14 @@ def check_page(file, number, pictures_per_page):
     assert not faults, "\n".join([f"{file}, page {number + 1}", *faults])
 
 
-def run(options):
-    subprocess.run([os.environ["PROGRAM"], *options.split()], check=True)
-
-
 def check_single(options):
-    run(f"{options} --out sheet.svg --key key.svg")
+    make_single(options)
     check_page("sheet.svg", 0, 1)
     check_page("key.svg", 0, 1)
 
 
 def check_set(lines):
-    Path("class.txt").write_text("\n".join(lines))
-    run("--class class.txt --seed 1 --out sheets.html --key keys.html")
+    make_set(lines)
     for number in range(len(lines)):
         check_page("sheets.html", number, 1)
     for number in range((len(lines) + 1) // 2):

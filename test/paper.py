@@ -1,31 +1,10 @@
 #!/usr/bin/env python3
 # Has Chromium print the largest set on A4 and Letter, and measures each picture in the PDF. It
 # also weighs the print jobs, of those and of single pages.
-import os
 import re
-import subprocess
-from pathlib import Path
 
-from chromium import MM_PER_POINT, command, pages_of
-
-PAPERS = {"A4": (210, 297), "Letter": (215.9, 279.4)}
-
-browser = command("profile")
-
-
-def print_to_pdf(file):
-    Path("out.pdf").unlink(missing_ok=True)
-    files = ["--print-to-pdf=out.pdf", Path(file).resolve().as_uri()]
-    subprocess.run([*browser, *files], check=True, timeout=120, capture_output=True)
-    return Path("out.pdf").read_bytes()
-
-
-def print_on(paper, document):
-    # The command line has no option for the paper, so a copy of the document asks for it.
-    html = Path(document).read_bytes()
-    sized = html.replace(b"<style>", b"<style>@page { size: %s }" % paper.encode())
-    Path("sized.html").write_bytes(sized)
-    return print_to_pdf("sized.html")
+from chromium import MM_PER_POINT, PAPERS, Browser, pages_of
+from program import make_set, make_single
 
 
 # What a browser can't put in a PDF as lines and letters, it prints as an image. That's large, and may
@@ -36,9 +15,9 @@ def check_job(pdf, most_bytes):
     assert len(pdf) < most_bytes
 
 
-def check(document, picture_height, pictures_per_page):
+def check_document(document, picture_height, pictures_per_page):
     for paper, (paper_width, paper_height) in PAPERS.items():
-        pdf = print_on(paper, document)
+        pdf = printer.print_to_pdf(document, paper)
         print(f"{document} on {paper} takes {len(pdf):,} bytes")
         width, height = re.search(rb"/MediaBox \[0 0 (\S+) (\S+)\]", pdf).groups()
         assert abs(float(width) * MM_PER_POINT - paper_width) < 0.5
@@ -55,27 +34,21 @@ def check(document, picture_height, pictures_per_page):
         check_job(pdf, 30_000_000)
 
 
-def run(options):
-    subprocess.run([os.environ["PROGRAM"], *options.split()], check=True, capture_output=True)
-
-
 def check_single(options):
-    run(f"{options} --out sheet.svg --key key.svg")
+    make_single(options)
     for page in ["sheet.svg", "key.svg"]:
-        pdf = print_to_pdf(page)
+        pdf = printer.print_to_pdf(page)
         print(f"{page} of {options} takes {len(pdf):,} bytes")
         check_job(pdf, 2_000_000)
 
 
-def make_set(count):
-    Path("class.txt").write_text(("W" * 40 + ", hard, 80\n") * count)
-    run("--class class.txt --seed 1 --out sheets.html --key keys.html")
+LARGEST_LINE = "W" * 40 + ", hard, 80"
 
-
-for fields, level in [(15, "easy"), (30, "hard"), (80, "medium")]:
-    check_single(f"--seed 1 --fields {fields} --level {level}")
-make_set(40)
-check("sheets.html", 250, [1] * 40)
-check("keys.html", 125, [2] * 20)
-make_set(3)
-check("keys.html", 125, [2, 1])
+with Browser("printer") as printer:
+    for fields, level in [(15, "easy"), (30, "hard"), (80, "medium")]:
+        check_single(f"--seed 1 --fields {fields} --level {level}")
+    make_set([LARGEST_LINE] * 40)
+    check_document("sheets.html", 250, [1] * 40)
+    check_document("keys.html", 125, [2] * 20)
+    make_set([LARGEST_LINE] * 3)
+    check_document("keys.html", 125, [2, 1])

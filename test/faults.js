@@ -1,4 +1,4 @@
-// Runs in the browser for print.sh and copies.py. It makes a black and white copy of each page, and
+// Runs in the browser for screen.py and copies.py. It makes a black and white copy of each page, and
 // looks at it as a child would. Lengths are in tenths of a millimeter on paper.
 const perCssPixel = 254 / 96;
 const hatchings = { red: "stripes", yellow: "dots", green: "crosses", blue: "waves" };
@@ -232,7 +232,8 @@ function* faultsOfWords(svg) {
   }
 }
 
-function* faultsOfCopy(svg, isBlack, isKey) {
+function* faultsOfCopy(svg, isBlack) {
+  const isKey = svg.querySelector("title").textContent.startsWith("Key");
   yield* faultsOfFields(svg, isBlack, isKey);
   yield* faultsOfDabs(svg, isBlack);
   yield* faultsOfHatchings(svg, isBlack);
@@ -252,26 +253,16 @@ async function faultsOfPrintedPage(png, places) {
     const svg = document.querySelectorAll("svg")[picture];
     const pixel = length => length * 288 / 254;
     const isBlack = photocopy((x, y) => grayAt(across[0] + pixel(left + x), down[0] + pixel(top + y)));
-    return [...faultsOfCopy(svg, isBlack, svg.querySelector("title").textContent.startsWith("Key"))];
+    return [...faultsOfCopy(svg, isBlack)];
   });
 }
 
-// This is for print.sh, whose pages are drawn on the screen and not printed.
-window.onload = () => {
-  const pages = Array.from(document.querySelectorAll("div"));
-  const faults = pages.flatMap(({ title, children: [svg, image] }) => {
-    const isKey = title.startsWith("key");
-    const height = title.startsWith("key of a set") ? 1250 : 2500;
+// Each <div> of the document holds a picture, as elements and as an image, and says how high it should be.
+function faultsOnScreen() {
+  return Array.from(document.querySelectorAll("div")).flatMap(({ title, dataset, children: [svg, image] }) => {
+    const height = Number(dataset.height);
     const isBlack = photocopy(graysOf(image, 1900, height));
-    const found = [
-      ...faultsOfLayout(svg, height),
-      ...faultsOfWords(svg),
-      ...faultsOfCopy(svg, isBlack, isKey),
-    ];
-    return found.map(fault => `${title}: ${fault}`);
+    const faults = [...faultsOfLayout(svg, height), ...faultsOfWords(svg), ...faultsOfCopy(svg, isBlack)];
+    return faults.map(fault => `${title}: ${fault}`);
   });
-
-  const report = document.createElement("pre");
-  report.textContent = [`${pages.length} pages have ${faults.length} faults`, ...faults].join("\n");
-  document.body.replaceChildren(report);
-};
+}
