@@ -3,6 +3,11 @@
 const perCssPixel = 254 / 96;
 const hatchings = { red: "stripes", yellow: "dots", green: "crosses", blue: "waves" };
 
+// These are the sides of squares.
+const middleOfField = 50;  // It fits in any field.
+const middleOfDab = 36;  // A dab of paint in the pair's picture has no room for more.
+const barePatch = 32;  // A hatching leaves none this large without ink.
+
 // Returns a function that gives the gray of a pixel, from 0 to 255.
 function graysOf(image, width, height) {
   const context = new OffscreenCanvas(width, height).getContext("2d");
@@ -20,40 +25,39 @@ function photocopy(grayAt) {
   return (x, y) => grayAt(x, y) < 128;
 }
 
-// Returns the width and height of the largest black mark in a square around the center.
-function largestMark(isBlack, center, reach) {
-  const unseen = new Set();
-  for (let x = -reach; x < reach; x++) {
-    for (let y = -reach; y < reach; y++) {
-      if (isBlack(center.x + x, center.y + y)) unseen.add(`${x},${y}`);
-    }
-  }
+// A set of points holds each as one number. A row is longer than any page is wide.
+const rowLength = 10000;
+const pointAt = (x, y) => x + rowLength * y;
+const xOf = point => point % rowLength;
+const yOf = point => Math.floor(point / rowLength);
+const pointsAround = point => [point - 1, point + 1, point - rowLength, point + rowLength];
 
-  let largest = [];
+// Splits black points into marks, which are those that touch, and measures each. `slant` is how thick
+// a mark is across the way that stripes run, and `solidity` is how much of its bounds it fills.
+function* marksAmong(black) {
+  const unseen = new Set(black);
   for (const start of unseen) {
     unseen.delete(start);
-    const mark = [start.split(",").map(Number)];
-    for (const [x, y] of mark) {
-      for (const next of [[x - 1, y], [x + 1, y], [x, y - 1], [x, y + 1]]) {
-        if (unseen.delete(next.join())) mark.push(next);
-      }
-    }
-    if (mark.length > largest.length) largest = mark;
-  }
+    const points = [start];
+    for (const point of points) points.push(...pointsAround(point).filter(next => unseen.delete(next)));
 
-  return [0, 1].map(axis => new Set(largest.map(pixel => pixel[axis])).size);
+    const spread = f => new Set(points.map(f)).size;
+    const [width, height, slant] = [spread(xOf), spread(yOf), spread(point => xOf(point) + yOf(point))];
+    yield { points, width, height, slant, solidity: points.length / (width * height) };
+  }
 }
 
-// It looks at a 5 mm square, which fits in any field.
-function hatchingAt(isBlack, center, reach = 25) {
-  const [width, height] = largestMark(isBlack, center, reach);
+// Says which hatching a mark is plainly part of. One that's cut off may be too small to tell.
+function kindOf({ width, height, slant, solidity }, { isCut, scale }) {
   const both = (low, high) => [width, height].every(size => low <= size && size <= high);
-  if (both(0, 0)) return "blank";
-  if (both(4, 10)) return "dots";
-  if (both(14, 24)) return "crosses";
-  if (both(reach + 3, 2 * reach)) return "stripes";
-  if (width === 2 * reach && 8 <= height && height <= 24) return "waves";
-  return `marks of ${width} by ${height}`;
+  if (both(22, Infinity) && slant <= 9) return "stripes";
+  if (width >= 28 && 8 <= height && height <= 20 && solidity < 0.6) return "waves";
+  if (isCut) return null;
+  if (both(4, 10) && solidity >= 0.55) return "dots";
+
+  // A cross shrinks with its shape, but is never smaller than the largest dot.
+  if (both(Math.max(14 * scale, 10), 24) && solidity < 0.55 && slant > 9) return "crosses";
+  return `a smudge of ${width} by ${height}, ${Math.round(100 * solidity)}% solid`;
 }
 
 // A shape's paint is drawn just before its border.
@@ -66,10 +70,24 @@ function onPaper(point, shape) {
   return { x: x * perCssPixel, y: y * perCssPixel };
 }
 
-// The copy as it's seen through a lens at `center`, which undoes any shrinking of the shape.
-function enlarged(isBlack, center, shape) {
-  const scale = shape.getCTM().a * perCssPixel;
-  return (x, y) => isBlack(center.x + scale * (x - center.x), center.y + scale * (y - center.y));
+// How much a shape is shrunk, as it is on a set's keys.
+function scaleOf(shape) {
+  return shape.getCTM().a * perCssPixel;
+}
+
+// Says what's seen in a square around a shape's center, through a lens that undoes any shrinking.
+function hatchingInMiddle(shape, center, side, isBlack) {
+  const scale = scaleOf(shape), offset = at => scale * (at - side / 2);
+  const square = Array.from({ length: side * side }, (_, at) => pointAt(at % side, Math.floor(at / side)));
+  const black = square.filter(point => isBlack(center.x + offset(xOf(point)), center.y + offset(yOf(point))));
+  const [largest] = [...marksAmong(black)].sort((a, b) => b.points.length - a.points.length);
+  if (!largest) return "blank";
+
+  // Nothing covers the middle, so a stripe has to cross most of it, and a wave all of it.
+  const kind = kindOf(largest, { isCut: false, scale: 1 });
+  if (kind === "stripes" && Math.min(largest.width, largest.height) < 28) return "broken stripes";
+  if (kind === "waves" && largest.width < side) return "broken waves";
+  return kind;
 }
 
 function sidesOf(polygon) {
@@ -92,24 +110,23 @@ function* faultsOfFields(svg, isBlack, isKey) {
     }
 
     if (isKey && polygon.closest("#farm")) continue;  // A number may stand in its middle.
-    const center = centerOfGravity(sides);
-    const [meant, seen] = [hatchingOf(polygon), hatchingAt(enlarged(isBlack, center, polygon), center)];
+    const meant = hatchingOf(polygon);
     if (meant === "blank" && polygon.closest("#pair")) continue;  // It has dabs of paint in it.
+    const seen = hatchingInMiddle(polygon, centerOfGravity(sides), middleOfField, isBlack);
     if (seen !== meant) yield `shape ${at} should show ${meant}, and shows ${seen}`;
   }
 }
 
-// A dab of paint in the pair's picture only has room for a 3.6 mm square.
 function* faultsOfDabs(svg, isBlack) {
   for (const dab of svg.querySelectorAll("#pair circle")) {
     const center = onPaper(new DOMPoint(dab.cx.baseVal.value, dab.cy.baseVal.value), dab);
-    const [meant, seen] = [hatchingOf(dab), hatchingAt(isBlack, center, 18)];
+    const [meant, seen] = [hatchingOf(dab), hatchingInMiddle(dab, center, middleOfDab, isBlack)];
     if (seen !== meant) yield `a dab should show ${meant}, and shows ${seen}`;
   }
 }
 
 // Returns the points of a shape where its paint should show: those that are clear of its border, and
-// of any number's plate. Each is x + 10000 * y.
+// of any number's plate.
 function clearPointsOf(shape) {
   const box = shape.getBBox();
   const from = onPaper(new DOMPoint(box.x, box.y), shape);
@@ -131,7 +148,7 @@ function clearPointsOf(shape) {
 
   const pixels = context.getImageData(0, 0, width, height).data, points = new Set();
   for (let at = 0; at < width * height; at++) {
-    if (pixels[4 * at + 3] > 127) points.add(left + at % width + 10000 * (top + Math.floor(at / width)));
+    if (pixels[4 * at + 3] > 127) points.add(pointAt(left + at % width, top + Math.floor(at / width)));
   }
   return points;
 }
@@ -143,33 +160,6 @@ function outlineOf(shape) {
   return outline;
 }
 
-const pointsAround = point => [point - 1, point + 1, point - 10000, point + 10000];
-
-// Yields each set of black points that touch.
-function* marksAmong(black) {
-  const unseen = new Set(black);
-  for (const start of unseen) {
-    unseen.delete(start);
-    const mark = [start];
-    for (const point of mark) mark.push(...pointsAround(point).filter(next => unseen.delete(next)));
-    yield mark;
-  }
-}
-
-// Says which hatching a mark is plainly part of. One that's cut off may be too small to tell.
-function kindOf(mark, isCut) {
-  const spread = f => new Set(mark.map(point => f(point % 10000, Math.floor(point / 10000)))).size;
-  const [width, height, slant] = [spread((x, y) => x), spread((x, y) => y), spread((x, y) => x + y)];
-  const both = (low, high) => [width, height].every(size => low <= size && size <= high);
-  const solidity = mark.length / (width * height);
-  if (both(22, Infinity) && slant <= 9) return "stripes";
-  if (width >= 28 && 8 <= height && height <= 20 && solidity < 0.6) return "waves";
-  if (isCut) return null;
-  if (both(4, 10) && solidity >= 0.55) return "dots";
-  if (both(10, 24) && solidity < 0.55 && slant > 9) return "crosses";
-  return `a smudge of ${width} by ${height}, ${Math.round(100 * solidity)}% solid`;
-}
-
 // Every painted shape has to show its own hatching and no other marks, with no bare patch. This looks
 // at the whole shape, so it also serves for a key's fields, whose middles are under their numbers.
 function* faultsOfHatchings(svg, isBlack) {
@@ -178,17 +168,17 @@ function* faultsOfHatchings(svg, isBlack) {
     if (meant === "blank") continue;
 
     const clear = clearPointsOf(shape);
-    const black = [...clear].filter(point => isBlack(point % 10000 + 0.5, Math.floor(point / 10000) + 0.5));
-    const isCut = mark => mark.some(point => pointsAround(point).some(next => !clear.has(next)));
-    const kinds = new Set(Array.from(marksAmong(black), mark => kindOf(mark, isCut(mark))));
+    const black = [...clear].filter(point => isBlack(xOf(point) + 0.5, yOf(point) + 0.5));
+    const isCut = mark => mark.points.some(point => pointsAround(point).some(next => !clear.has(next)));
+    const scale = scaleOf(shape);
+    const kinds = new Set(Array.from(marksAmong(black), mark => kindOf(mark, { isCut: isCut(mark), scale })));
     const seen = [...kinds].filter(kind => kind).sort().join(" and ") || "nothing clear";
     if (seen !== meant) yield `shape ${at} should have only ${meant}, and has ${seen}`;
 
-    // Any square of 3.2 mm has some ink.
-    const squareOf = point => Math.floor(point % 10000 / 32) + 10000 * Math.floor(point / 320000);
+    const squareOf = point => pointAt(Math.floor(xOf(point) / barePatch), Math.floor(yOf(point) / barePatch));
     const inked = new Set(black.map(squareOf));
     const bare = Map.groupBy([...clear].filter(point => !inked.has(squareOf(point))), squareOf);
-    if (bare.values().some(points => points.length === 32 * 32)) yield `shape ${at} has a bare patch`;
+    if (bare.values().some(points => points.length === barePatch ** 2)) yield `shape ${at} has a bare patch`;
   }
 }
 
