@@ -1,68 +1,10 @@
 // The parts that the sheet and the key have in common. Lengths are in tenths of a millimeter.
-import fnv
 import markup
 import ./farm { Farm }
+import ./hatching
 import ./name_tag
 import ./paints { Paint }
 import ./shapes { Point, Polygon, mm }
-
-// Each paint has a hatching that survives a photocopier, and that a child can draw with a pencil.
-// Its lines are thin, so that nobody takes one for a border. A dot is one touch of a wider pen.
-table Look | color: Str | ink: Str  | pen: Int | hatching: Str {
-  red      | "#f58f84"  | "#9c1f1a" | 4        | "stripes"
-  yellow   | "#ffe680"  | "#6e5000" | 9        | "dots"
-  green    | "#a5d98b"  | "#1c5216" | 4        | "crosses"
-  blue     | "#9ccbf5"  | "#17549c" | 4        | "waves"
-}
-
-table look_of(paint: Paint) -> Look {
-  :red    => :red
-  :yellow => :yellow
-  :green  => :green
-  :blue   => :blue
-}
-
-const tile = 32
-
-// One square of a hatching, whose top left corner is at `x` and `y`.
-fn strokes(paint: Paint, x: Int, y: Int) -> Text {
-  match paint {
-    :red => "M{x} {y + 32}l32 -32"
-    :yellow => "M{x + 8} {y + 8}h.5M{x + 24} {y + 24}h.5"
-    :green => "M{x + 16} {y + 9}v14M{x + 9} {y + 16}h14"
-    :blue => "M{x} {y + 16}q8 -12 16 0t16 0"
-  }
-}
-
-// A path that covers `area` with squares of a hatching, four of which meet at `origin`.
-//
-// Each stroke is written out, because Chromium prints a <pattern> as an image with 72 dots to the
-// inch. That's too blurred to copy, and can take megabytes.
-fn hatch(paint: Paint, area: Polygon, origin: Point) -> Text {
-  (from, to) = area.bounds()
-  left = from.x - (from.x - origin.x).floor_mod(tile)
-  top = from.y - (from.y - origin.y).floor_mod(tile)
-  var path = ""
-  for y in top..to.y by tile {
-    for x in left..to.x by tile { path.add(strokes(paint, x, y)) }
-  }
-
-  path
-}
-
-// `outline` and `hatching` are paths.
-fn paint_inside(outline: Str, paint: Paint, hatching: Str) -> Html {
-  // A document's pictures share their ids, so a clip is named by its outline.
-  id = fnv.hash_64(outline)
-  look = look_of(paint)
-  """
-    <g class='{paint.name}'>
-    <clipPath id='inside{id}'><path d='{outline}'/></clipPath>
-    <path d='{outline}' fill='{look.color}'/>
-    <path d='{hatching}' clip-path='url(#inside{id})' fill='none' stroke='{look.ink}' stroke-width='{look.pen}' stroke-linecap='round'/></g>
-
-    """
-}
 
 // A picture that's 190 mm wide.
 fn picture(title: Str, height_in_mm: Int, body: [Html]) -> Html {
@@ -142,21 +84,20 @@ pub fn field(shape: Polygon, paint: Paint?) -> Html {
   border: Html = "<polygon points='{points}' fill='{fill}' stroke='#26301f' stroke-width='8' stroke-linejoin='round'/>\n"
   given = paint else return border
 
-  // A key's number hides the four squares in the middle and little else, so even a small field has
+  // A key's number hides the four tiles in the middle and little else, so even a small field has
   // whole marks around it.
-  hatching = hatch(given, shape, shape.center())
-  Html.join([paint_inside("M{points}z", given, hatching), border])
+  Html.join([hatching.paint_inside("M{points}z", given, shape, shape.center()), border])
 }
 
 // It's round, so that nobody takes it for a field. `x` and `y` are its middle.
 pub fn dab(x: Int, y: Int, paint: Paint) -> Html {
   outline = "M{x - 28} {y}a28 28 0 0 0 56 0a28 28 0 0 0 -56 0z"
 
-  // It only has room for one whole square, so that goes in the middle.
+  // It only has room for one whole tile, so that goes in the middle.
   area = Polygon.rectangle(x - 28, y - 28, x + 28, y + 28)
-  hatching = hatch(paint, area, Point { x: x - tile / 2, y: y - tile / 2 })
+  origin = Point { x: x - hatching.tile / 2, y: y - hatching.tile / 2 }
   rim: Html = "<circle cx='{x}' cy='{y}' r='28' fill='none' stroke='#26301f' stroke-width='2'/>\n"
-  Html.join([paint_inside(outline, paint, hatching), rim])
+  Html.join([hatching.paint_inside(outline, paint, area, origin), rim])
 }
 
 pub fn box(left: Int, top: Int, width: Int, height: Int, paint: Paint?) -> Html {
@@ -186,7 +127,7 @@ pub fn legend() -> Html {
     left = 70 + 460 * at
     parts.push(box(left, 1960, 128, 96, paint))
     parts.push(words(left + 155, 2000, 40, paint.name))
-    parts.push(words(left + 155, 2046, 34, look_of(paint).hatching))
+    parts.push(words(left + 155, 2046, 34, hatching.name(paint)))
   }
 
   Html.join(parts)
@@ -199,7 +140,7 @@ pub fn small_legend() -> Html {
     (column, row) = (at % 2, at / 2)
     boxes.push(box(500 * column, 120 * row, 128, 96, paint))
     captions.push(words(1340 + 325 * column, 176 + 78 * row, 28, paint.name))
-    captions.push(words(1340 + 325 * column, 208 + 78 * row, 25, look_of(paint).hatching))
+    captions.push(words(1340 + 325 * column, 208 + 78 * row, 25, hatching.name(paint)))
   }
 
   "<g id='legend' transform='translate(1240 150) scale({shrink})'>\n{boxes}</g>\n{captions}"

@@ -14,28 +14,21 @@ fn sample_half_page() -> Text {
 
 fn each_paint() -> List<Paint?> { Paint.all.map(paint => some(paint)) }
 
-test "each paint has its own color and its own hatching" {
-  (a, b) = (each(Paint.all), each(Paint.all))
-  expect look_of(a).name == a.name
-  expect (look_of(a).color == look_of(b).color) == (a == b)
-  expect (strokes(a, 0, 0) == strokes(b, 0, 0)) == (a == b)
-}
-
 test "each paint's hatching survives a black and white copy" {
   (paint, svg) =
     (each(Paint.all), if each(true, false) { sample_page() } else { sample_half_page() })
-  hatching = reader.hatching(svg, paint)
-  expect reader.copies_as_black(hatching.ink) and not reader.copies_as_black(hatching.ground)
+  drawn = reader.hatching(svg, paint)
+  expect reader.copies_as_black(drawn.ink) and not reader.copies_as_black(drawn.ground)
   if paint == :yellow {
-    expect 5.5 <= hatching.stroke_width <= 9.0  // This is a whole dot's width.
-    expect hatching.strokes == "0 0h.5 16 16h.5"
+    expect 5.5 <= drawn.stroke_width <= 9.0  // This is a whole dot's width.
+    expect drawn.strokes == "0 0h.5 16 16h.5"
   } else {
-    expect 2.5 <= hatching.stroke_width <= 4.0  // It can be seen, and isn't taken for a border.
+    expect 2.5 <= drawn.stroke_width <= 4.0  // It can be seen, and isn't taken for a border.
   }
 
-  expect 20.0 <= hatching.tile <= 40.0  // The smallest field shows it twice over.
-  expect hatching.strokes != ""
-  expect Paint.all.count(other => reader.hatching(svg, other).strokes == hatching.strokes) == 1
+  expect 20.0 <= drawn.tile <= 40.0  // The smallest field shows it twice over.
+  expect drawn.strokes != ""
+  expect Paint.all.count(other => reader.hatching(svg, other).strokes == drawn.strokes) == 1
 }
 
 test "each paint is the color that it's called" {
