@@ -1,15 +1,18 @@
 import colors
+import ./full_page
+import ./half_page
 import ./plots
 import ./reader
 
 // A page with a legend, and a farm that has each paint once.
 fn sample_page() -> Text {
-  page("", "", [map(Farm.new(plots.staggered(0)), each_paint(), []), legend()])
+  map = full_page.map(Farm.new(plots.staggered(0)), each_paint(), [])
+  full_page.draw("", "", [map, full_page.legend()]).xml()
 }
 
 fn sample_half_page() -> Text {
-  farm = small_map(Farm.new(plots.staggered(0)), each_paint(), [])
-  half_page("", [farm, small_legend()]).into_text()
+  map = half_page.map(Farm.new(plots.staggered(0)), each_paint(), [])
+  half_page.draw("", "", "", map, []).into_text()
 }
 
 fn each_paint() -> List<Paint?> { Paint.all.map(paint => some(paint)) }

@@ -1,10 +1,11 @@
 // The teacher's page: the answer, with the blank fields numbered in an order that solves them.
 import markup
-import unicode/wrapping
 import ./class_set { ClassSet, Entry }
-import ./drawing { words }
+import ./document
+import ./drawing { ink, words }
 import ./farm { label_room }
-import ./name_tag
+import ./full_page
+import ./half_page
 import ./puzzle { Puzzle }
 import ./shapes { Point }
 import ./solver { Step }
@@ -12,47 +13,29 @@ import ./solver { Step }
 // `options` are those that make the puzzle again.
 pub fn draw(name: Str, options: Str, made: Puzzle) -> Text {
   lines = explanation(made.solution.steps)
-  drawing.page("Key to {name}", options, [
-    drawing.map(made.farm, made.solution.answer, labels(made)),
-    drawing.legend(),
+  page = full_page.draw("Key to {name}", options, [
+    full_page.map(made.farm, made.solution.answer, labels(made)),
+    full_page.legend(),
     Html.join(List.filled_by(lines.size, at => words(70, 2130 + 49 * at, 33, lines[at]))),
   ])
+  page.xml()
 }
 
 // A document with the keys two to a page.
 pub fn draw_set(set: ClassSet) -> Text {
-  pages = set.entries.map(half_page).chunks(2).map(two => Html.join(two))
-  drawing.document("Keys to Four Paints for the Fields", pages)
+  pages = set.entries.map(draw_small).chunks(2).map(two => Html.join(two))
+  document.html("Keys to Four Paints for the Fields", pages)
 }
 
-fn half_page(entry: Entry) -> Html {
-  title = "Key to {entry.farm_name}"
-  heading: Html = "<text x='70' y='106' font-size='40' font-weight='bold'>{title}</text>\n"
-  drawing.half_page(title, [
-    heading,
-    words(950, 106, 28, entry.recipe.options()),
-    name_tag.draw(entry.child.name),
-    drawing.small_map(entry.made.farm, entry.made.solution.answer, labels(entry.made)),
-    drawing.small_legend(),
-    column(explanation(entry.made.solution.steps)),
-  ])
-}
-
-const column_letters = 44.0
-
-// Sets the paragraphs beside a small map, under its legend.
-fn column(paragraphs: [Text]) -> Html {
-  var rows = List<Html>(), y = 360
-  for paragraph in paragraphs {
-    for row in wrapping.at_spaces(paragraph, column_letters, word => F64(word.size)) {
-      rows.push(words(1240, y, 26, row))
-      y += 33
-    }
-
-    y += 14
-  }
-
-  Html.join(rows)
+fn draw_small(entry: Entry) -> Html {
+  made = entry.made
+  half_page.draw(
+    entry.child.name,
+    "Key to {entry.farm_name}",
+    entry.recipe.options(),
+    half_page.map(made.farm, made.solution.answer, labels(made)),
+    explanation(made.solution.steps),
+  )
 }
 
 fn labels(made: Puzzle) -> List<Html> {
@@ -67,15 +50,15 @@ fn label(center: Point, number: Int, is_square: Bool) -> Html {
   (x, y) = (center.x, center.y)
   half = label_room * 7 / 10
   plate: Html = if is_square {
-    "<rect x='{x - half}' y='{y - half}' width='{2 * half}' height='{2 * half}' fill='#26301f'/>"
+    "<rect x='{x - half}' y='{y - half}' width='{2 * half}' height='{2 * half}' fill='{ink}'/>"
   } else {
-    "<circle cx='{x}' cy='{y}' r='{label_room - 6}' fill='white' stroke='#26301f' stroke-width='3'/>"
+    "<circle cx='{x}' cy='{y}' r='{label_room - 6}' fill='white' stroke='{ink}' stroke-width='3'/>"
   }
 
-  ink = if is_square { "white" } else { "#26301f" }
+  color = if is_square { "white" } else { ink }
   """
     {plate}
-    <text x='{x}' y='{y + 13}' font-size='36' font-weight='bold' text-anchor='middle' fill='{ink}'>{number}</text>
+    <text x='{x}' y='{y + 13}' font-size='36' font-weight='bold' text-anchor='middle' fill='{color}'>{number}</text>
 
     """
 }

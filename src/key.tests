@@ -48,7 +48,7 @@ test "a child with the sheet can follow the key's numbers and words to its answe
 
   expect not painted.has(none)
   expect painted == reader.patches(svg).map(field => field.paint)
-  expect svg.contains(drawing.legend().xml()) and not reader.is_half_page(svg)
+  expect svg.contains(full_page.legend().xml()) and not reader.is_half_page(svg)
   expect reader.layout_faults(svg) == []
   expect not labels[0].is_square
   squares = labels.count(label => label.is_square)
@@ -125,9 +125,8 @@ test "a set's keys go two to a page, in the list's order" {
 // A browser takes the first clip with an id, whichever picture it's in.
 test "clips that share an id in a document have the same outline" {
   set = class_set.make(7, roster.parse("Ada\nBen\nChloe\nDev", :medium, 80))
-  document = if each(true, false) { draw_set(set) } else { sheet.draw_set(set) }
-  clips =
-    Set.of(document.lines().filter(line => line.starts_with("<clipPath")).map(line => Text(line)))
+  html = if each(true, false) { draw_set(set) } else { sheet.draw_set(set) }
+  clips = Set.of(html.lines().filter(line => line.starts_with("<clipPath")).map(line => Text(line)))
   expect clips.size > 80 and Set.of(clips.map(clip => Text(clip.cut('>').0))).size == clips.size
 }
 
@@ -144,14 +143,19 @@ test "the longest key fits on half a page, with nothing in the way of anything e
     made: with_six_pairs(),
   }
 
-  half = half_page(entry).into_text()
+  half = draw_small(entry).into_text()
   check_half_page(half, entry)
 
   // It would still fit if every explanation were as long as one can be.
-  paragraphs = explanation(entry.made.solution.steps)
+  made = entry.made
   longest =
     "For 80: fields 78 and 79 can only be yellow or green, so they use up both. That leaves yellow."
-  fullest = column(paragraphs[..2] + List.filled(6, longest)).into_text()
-  expect half.contains(column(paragraphs).text())
-  expect reader.layout_faults(half.replace(column(paragraphs).text(), fullest)) == []
+  fullest = half_page.draw(
+    entry.child.name,
+    "Key to {entry.farm_name}",
+    entry.recipe.options(),
+    half_page.map(made.farm, made.solution.answer, labels(made)),
+    explanation(made.solution.steps)[..2] + List.filled(6, longest),
+  )
+  expect reader.layout_faults(fullest.text()) == []
 }

@@ -1,4 +1,4 @@
-import ./drawing
+import ./full_page
 import ./maps
 import ./paints { Paint }
 import ./plots
@@ -41,6 +41,6 @@ test "a clear farm has no holes, and has the neighbors that it seems to" (
   land = Farm.new(fields) catch farm.Flaw(_) { return }
   expect plots.fit_together(land.fields)
 
-  page = drawing.page("", "", [drawing.map(land, List<Paint?>.filled(count, none), [])])
+  page = full_page.draw("", "", [full_page.map(land, List<Paint?>.filled(count, none), [])]).xml()
   expect reader.neighbors(reader.patches(page)).of == land.neighbors().of
 }

@@ -1,23 +1,25 @@
 // The child's page. It has no numbers on it.
 import markup
 import ./class_set { ClassSet }
+import ./document
 import ./drawing { box, dab, words }
+import ./full_page
 import ./puzzle { Puzzle }
 
 const task = "Paint every white field. There is just one way, and you never need to guess."
 
 pub fn draw(name: Str, options: Str, made: Puzzle) -> Text {
-  drawing.page(name, task, body(options, made))
+  full_page.draw(name, task, body(options, made)).xml()
 }
 
 // A document with a page for each child.
 pub fn draw_set(set: ClassSet) -> Text {
   pages = set.entries.map(entry => {
     parts = body(entry.recipe.options(), entry.made)
-    drawing.page_for(entry.child.name, entry.farm_name, task, parts)
+    full_page.draw_for(entry.child.name, entry.farm_name, task, parts)
   })
 
-  drawing.document("Four Paints for the Fields", pages)
+  document.html("Four Paints for the Fields", pages)
 }
 
 // `options` aren't shown. They're kept in the file so that a lost key can be made again.
@@ -25,8 +27,8 @@ fn body(options: Str, made: Puzzle) -> List<Html> {
   description: Html = "<desc>{options}</desc>\n"
   [
     description,
-    drawing.map(made.farm, made.clues, []),
-    drawing.legend(),
+    full_page.map(made.farm, made.clues, []),
+    full_page.legend(),
     rules(),
     if made.solution.pair_count() == 0 { elimination_tip() } else { pair_tip() },
   ]

@@ -42,7 +42,7 @@ test "it has no numbers, and explains pairs only if they're needed" {
 test "it has the legend, and the pictures of the rules show what their words say" {
   page = draw("Test Farm", "", maker.make(Recipe { seed: 1, field_count: 15, level: :easy }))
   boxes = reader.boxes(page)
-  expect boxes.size == 10 and page.contains(drawing.legend().xml())
+  expect boxes.size == 10 and page.contains(full_page.legend().xml())
   (two, four) = (boxes[4..6], boxes[6..])
   expect boxes.all(drawn => drawn.paint is not none)
 
