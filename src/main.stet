@@ -1,10 +1,12 @@
-// The command, which reads the options and writes the pages. No other module uses a port.
+// The command, which reads the options and says what it made. Only this and outputs.stet use ports.
 import cli
 import io
-import ./class_set
+import system
+import ./class_set { ClassSet }
 import ./key
 import ./maker { FieldCount, Recipe }
 import ./names
+import ./outputs { Outputs, Unsaved }
 import ./puzzle { Level }
 import ./roster
 import ./sheet
@@ -58,125 +60,103 @@ claim before key.draw_set(set) {
   any sheet.draw_set(drawn) returned _ { drawn == set }
 }
 
-const standard_output: Path = "/dev/stdout"
+// Why the command stops.
+data Failure { exit_code: u8, message: LogLine }
 
-// Returns the names of where the sheet went. Standard output may be the very file that `out` names,
-// which can only be seen before the save replaces it.
-fn save_sheet(out: Path?, page: Str) -> List<Path> {
-  var places: List<Path> = [out else standard_output]
-  if out is some(path) and io.is_same_file(path, standard_output) { places.push(standard_output) }
-  io.save_or_print(out, add => add(page))
-  places
-}
-
-type SameFile {}
-
-SameFile is Shown {
-  fn text(self) -> LogLine { "--key is the same file as the sheet" }
-}
-
-// Call this after the sheet is saved, since only a file that exists can be known by another name.
-fn save_key(path: Path, sheet_places: [Path], page: Str) {
-  if sheet_places.any(place => io.is_same_file(path, place)) { fail SameFile {} }
-  io.save_or_print(path, add => add(page))
-}
-
-// Writes the sheet and then any key, or a set's two documents, and returns the exit code.
-fn save_both(options: Options, sheet_page: Str, draw_key: fn() -> Text) -> u8 {
-  sheet_places = save_sheet(options.out?.path(), sheet_page) catch e {
-    return io.report(1, "four-paints: couldn't write the sheet: {e}")
-  }
-
-  if options.key is some(file) {
-    save_key(file.path(), sheet_places, draw_key()) catch e {
-      return io.report(1, "four-paints: couldn't write the key: {e}")
+fn main() -> u8 {
+  options = cli.read<Options>(program) catch e { return cli.report(e) }
+  run(options) catch e {
+    failure = match e {
+      Failure(own) => own
+      Unsaved(unsaved) => Failure { exit_code: 1, message: "{unsaved}" }
     }
+
+    return io.report(failure.exit_code, "{system.unquoted_line(program)}: {failure.message}")
   }
 
   0
 }
 
-fn run_single(options: Options, recipe: Recipe) -> u8 {
-  made = maker.make(recipe) catch maker.NoPuzzle(_) { return report_no_puzzle(recipe.seed) }
+fn run(options: Options) {
+  seed = options.seed else u64(Random.below(1_000_000))
+  recipe = Recipe { seed, field_count: options.fields, level: options.level }
+  places = Outputs { sheet: options.out?.path(), key: options.key?.path() }
+  if options.class is some(list) {
+    run_class(recipe, list.path(), places)
+  } else {
+    run_single(recipe, places)
+  }
+}
+
+fn run_single(recipe: Recipe, places: Outputs) {
+  made = maker.make(recipe) catch maker.NoPuzzle(_) { fail no_puzzle(recipe.seed) }
+  (name, options) = (names.farm_name(recipe), recipe.options())
 
   // The options come first, so that if a sheet gets out and its key doesn't, it can be made again.
-  name = names.farm_name(recipe)
-  io.print_error("{name}: {recipe.options()}")
-  save_both(
-    options,
-    sheet.draw(name, recipe.options(), made),
-    () => key.draw(name, recipe.options(), made),
-  )
+  io.print_error(name_and_options(name, recipe))
+  places.save(sheet.draw(name, options, made), () => key.draw(name, options, made))
 }
 
 // `recipe` has the set's seed, and the level and size for children who aren't given their own.
-fn run_class(options: Options, recipe: Recipe, list: Path) -> u8 {
+fn run_class(recipe: Recipe, list: Path, places: Outputs) {
   // Nothing is written until the list has been found safe, and every puzzle has been made.
   claim before io.save_or_print(_, _) {
-    would_overwrite returned false and class_set.make returned _
+    Outputs.would_overwrite returned false and class_set.make returned _
   }
 
   bytes = io.read(list) catch e {
-    return io.report(1, "four-paints: couldn't read the list: {e}")
+    fail Failure { exit_code: 1, message: "couldn't read the list: {e}" }
   }
 
-  is_overwritten = would_overwrite(options, list) catch e {
-    return io.report(1, "four-paints: couldn't tell whether the list would be overwritten: {e}")
-  }
+  protect_list(list, places)
+  set = set_for_list(recipe, bytes)
+  report_set(recipe, set)
+  places.save(sheet.draw_set(set), () => key.draw_set(set))
+}
 
-  if is_overwritten {
-    return io.report(2, "four-paints: the sheets and the keys can't go to the list itself")
-  }
-
-  children = roster.parse(bytes, recipe.level, recipe.field_count) catch e {
-    return io.report(2, "four-paints: the list is wrong: {e}")
-  }
-
-  set = class_set.make(recipe.seed, children) catch e {
-    return match e {
-      class_set.Repeat(repeat) => io.report(2, "four-paints: the list is wrong: {repeat}")
-      class_set.NoChosenPuzzle(chosen) => report_no_puzzle(chosen.seed)
-      maker.NoPuzzle(_) => report_no_puzzle(recipe.seed)
+fn protect_list(list: Path, places: Outputs) {
+  is_overwritten = places.would_overwrite(list) catch e {
+    fail Failure {
+      exit_code: 1,
+      message: "couldn't tell whether the list would be overwritten: {e}",
     }
   }
 
+  if is_overwritten {
+    fail Failure { exit_code: 2, message: "the sheets and the keys can't go to the list itself" }
+  }
+}
+
+fn set_for_list(recipe: Recipe, list: [u8]) -> ClassSet {
+  children = roster.parse(list, recipe.level, recipe.field_count) catch e { fail wrong_list("{e}") }
+  class_set.make(recipe.seed, children) catch e {
+    fail match e {
+      class_set.Repeat(repeat) => wrong_list("{repeat}")
+      class_set.NoChosenPuzzle(chosen) => no_puzzle(chosen.seed)
+      maker.NoPuzzle(_) => no_puzzle(recipe.seed)
+    }
+  }
+}
+
+fn report_set(recipe: Recipe, set: ClassSet) {
   io.print_error("Class: {recipe.options()}")
   for entry in set.entries {
-    io.print_error("{entry.child.name}: {entry.farm_name}: {entry.recipe.options()}")
+    io.print_error("{entry.child.name}: {name_and_options(entry.farm_name, entry.recipe)}")
   }
 
   for entry in set.moved {
     who = "line {entry.child.line}, {entry.child.name}"
-    what = "{entry.farm_name}: {entry.recipe.options()}"
+    what = name_and_options(entry.farm_name, entry.recipe)
     io.print_error("Moved by a line's seed: {who}, would have had {what}")
   }
-
-  save_both(options, sheet.draw_set(set), () => key.draw_set(set))
 }
 
-fn would_overwrite(options: Options, list: Path) -> Bool {
-  leads_to(options.out?.path() else standard_output, list)
-    or (options.key is some(file) and leads_to(file.path(), list))
+fn name_and_options(farm_name: Str, recipe: Recipe) -> Text { "{farm_name}: {recipe.options()}" }
+
+fn wrong_list(reason: LogLine) -> Failure {
+  Failure { exit_code: 2, message: "the list is wrong: {reason}" }
 }
 
-// A name that can't be followed isn't the list. Writing to it fails later, in the usual way.
-fn leads_to(output: Path, list: Path) -> Bool {
-  io.is_same_file(output, list) catch io.Error { reason: :not_folder | :denied | :invalid, .. } {
-    false
-  }
-}
-
-fn report_no_puzzle(seed: u64) -> u8 {
-  io.report(1, "four-paints: found no puzzle for seed {seed}, so try another")
-}
-
-fn main() -> u8 {
-  options = cli.read<Options>(program) catch e { return cli.report(e) }
-  seed = options.seed else u64(Random.below(1_000_000))
-  recipe = Recipe { seed, field_count: options.fields, level: options.level }
-  if options.class is some(list) {
-    run_class(options, recipe, list.path())
-  } else {
-    run_single(options, recipe)
-  }
+fn no_puzzle(seed: u64) -> Failure {
+  Failure { exit_code: 1, message: "found no puzzle for seed {seed}, so try another" }
 }
