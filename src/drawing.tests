@@ -3,6 +3,7 @@ import ./full_page
 import ./half_page
 import ./plots
 import ./reader
+import ./reader/hatchings
 
 // A page with a legend, and a farm that has each paint once.
 fn sample_page() -> Text {
@@ -20,7 +21,7 @@ fn each_paint() -> List<Paint?> { Paint.all.map(paint => some(paint)) }
 test "each paint's hatching survives a black and white copy" {
   (paint, svg) =
     (each(Paint.all), if each(true, false) { sample_page() } else { sample_half_page() })
-  drawn = reader.hatching(svg, paint)
+  drawn = hatchings.of(svg, paint)
   expect reader.copies_as_black(drawn.ink) and not reader.copies_as_black(drawn.ground)
   if paint == :yellow {
     expect 5.5 <= drawn.stroke_width <= 9.0  // This is a whole dot's width.
@@ -31,12 +32,12 @@ test "each paint's hatching survives a black and white copy" {
 
   expect 20.0 <= drawn.tile <= 40.0  // The smallest field shows it twice over.
   expect drawn.strokes != ""
-  expect Paint.all.count(other => reader.hatching(svg, other).strokes == drawn.strokes) == 1
+  expect Paint.all.count(other => hatchings.of(svg, other).strokes == drawn.strokes) == 1
 }
 
 test "each paint is the color that it's called" {
   paint = each(Paint.all)
-  color = colors.parse(reader.hatching(sample_page(), paint).ground) else panic("it's no color")
+  color = colors.parse(hatchings.of(sample_page(), paint).ground) else panic("it's no color")
   (red, green, blue) = (Int(color.red()), Int(color.green()), Int(color.blue()))
   lead = match paint {
     :red => red - max(green, blue)

@@ -2,6 +2,10 @@ import ./maker { Recipe }
 import ./paints { Neighbors, Paint }
 import ./puzzle { Level }
 import ./reader
+import ./reader/borders
+import ./reader/hatchings
+import ./reader/key_labels
+import ./reader/layout
 import ./roster
 import ./sheet
 import ./svg as documents
@@ -16,8 +20,8 @@ test "a child with the sheet can follow the key's numbers and words to its answe
   made = maker.make(Recipe { seed: u64(each(4..8)), field_count: each(15, 30, 80), level })
   svg = draw("Test Farm", "", made)
   fields = reader.patches(sheet.draw("Test Farm", "", made))
-  neighbors = reader.neighbors(fields)
-  labels = reader.labels(svg)
+  neighbors = borders.neighbors(fields)
+  labels = key_labels.of(svg)
   lines = reader.texts(svg)
   var painted = fields.map(field => field.paint)
 
@@ -49,7 +53,7 @@ test "a child with the sheet can follow the key's numbers and words to its answe
   expect not painted.has(none)
   expect painted == reader.patches(svg).map(field => field.paint)
   expect svg.contains(full_page.legend().xml()) and not reader.is_half_page(svg)
-  expect reader.layout_faults(svg) == []
+  expect layout.faults(svg) == []
   expect not labels[0].is_square
   squares = labels.count(label => label.is_square)
   expect match level {
@@ -73,7 +77,7 @@ test "the longest key fits on its page, with nothing in the way of anything else
   options = Recipe { seed: u64.max_value(), field_count: 80, level: :medium }.options()
   svg = draw("Gooseberry Meadow Farm", options, made)
   expect reader.texts(svg).count(line => line.starts_with("For ")) == 6
-  expect reader.layout_faults(svg) == []
+  expect layout.faults(svg) == []
 }
 
 test "it says what a round number means, and a square one if there is one" {
@@ -90,8 +94,8 @@ test "it says what a round number means, and a square one if there is one" {
 // The small key has the map, the numbers and the words of the full one, which is tested above.
 fn check_half_page(half: Str, entry: Entry) {
   full = draw(entry.farm_name, entry.recipe.options(), entry.made)
-  expect reader.is_half_page(half) and reader.layout_faults(half) == []
-  expect reader.labels(half) == reader.labels(full)
+  expect reader.is_half_page(half) and layout.faults(half) == []
+  expect key_labels.of(half) == key_labels.of(full)
 
   (small, large) = (reader.patches(half), reader.patches(full))
   expect small.map(field => field.paint) == large.map(field => field.paint)
@@ -104,8 +108,8 @@ fn check_half_page(half: Str, entry: Entry) {
   expect lines.join(" ") == reader.texts(full).join(" ")
   expect reader.boxes(half).map(swatch => swatch.paint) == [:red, :yellow, :green, :blue]
   for paint in Paint.all {
-    usual = reader.hatching(full, paint)
-    expect reader.hatching(half, paint) == reader.Hatching {
+    usual = hatchings.of(full, paint)
+    expect hatchings.of(half, paint) == hatchings.Hatching {
       ..usual,
       tile: 0.65 * usual.tile,
       stroke_width: 0.65 * usual.stroke_width,
@@ -157,5 +161,5 @@ test "the longest key fits on half a page, with nothing in the way of anything e
     half_page.map(made.farm, made.solution.answer, labels(made)),
     explanation(made.solution.steps)[..2] + List.filled(6, longest),
   )
-  expect reader.layout_faults(fullest.text()) == []
+  expect layout.faults(fullest.text()) == []
 }

@@ -2,19 +2,21 @@
 import server/scenarios { CommandResult, read_file, run_command, write_file }
 import ./maps
 import ./reader
+import ./reader/borders
+import ./reader/key_labels
 import ./svg
 
 pub fn with_tool(scene: fn()) { scenarios.run(main, autostart: false, files: [], scene) }
 pub fn saved(path: Str) -> Text { read_file(path) else panic("there's no {path}") }
 
 pub fn square_count(key_page: Str) -> Int {
-  reader.labels(key_page).count(label => label.is_square)
+  key_labels.of(key_page).count(label => label.is_square)
 }
 
 // The sheet has one answer, which is the key's.
 pub fn check_key_solves(key_page: Str, sheet_page: Str) {
   given = reader.patches(sheet_page)
-  expect maps.answers(reader.neighbors(given), given.map(field => field.paint))
+  expect maps.answers(borders.neighbors(given), given.map(field => field.paint))
     == [reader.patches(key_page).map(field => field.paint)]
 }
 

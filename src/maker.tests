@@ -3,6 +3,7 @@ import ./maps
 import ./paints { Paint }
 import ./plots
 import ./reader
+import ./reader/borders
 
 test "makes a puzzle at the smallest, the usual and the largest size" {
   field_count = each(15, 30, 80)
@@ -42,5 +43,5 @@ test "a clear farm has no holes, and has the neighbors that it seems to" (
   expect plots.fit_together(land.fields)
 
   page = full_page.draw("", "", [full_page.map(land, List<Paint?>.filled(count, none), [])]).xml()
-  expect reader.neighbors(reader.patches(page)).of == land.neighbors().of
+  expect borders.neighbors(reader.patches(page)).of == land.neighbors().of
 }

@@ -3,6 +3,11 @@ import ./maps
 import ./paints { Paint }
 import ./puzzle { Level }
 import ./reader
+import ./reader/borders
+import ./reader/hatchings
+import ./reader/key_labels
+import ./reader/layout
+import ./reader/pair_picture
 import ./roster
 import ./svg
 
@@ -16,7 +21,7 @@ test "what's drawn has clear borders, few clues and one answer" {
   fields = reader.patches(draw("Test Farm", "--seed 1", made))
   clues = fields.map(field => field.paint)
   expect 2 * clues.count(clue => clue is not none) < fields.size
-  expect maps.answers(reader.neighbors(fields), clues) == [made.solution.answer]
+  expect maps.answers(borders.neighbors(fields), clues) == [made.solution.answer]
 }
 
 // This carries what's proved about a farm's borders and gaps over to the paper.
@@ -27,7 +32,7 @@ test "the farm is drawn corner for corner, at full size, with nothing on top" {
     field.corners.map(corner => (F64(50 + corner.x), F64(220 + corner.y)))
   })
 
-  expect reader.labels(page).is_empty()
+  expect key_labels.of(page).is_empty()
 }
 
 test "it has no numbers, and explains pairs only if they're needed" {
@@ -48,18 +53,18 @@ test "it has the legend, and the pictures of the rules show what their words say
 
   expect reader.caption(page, two[1]).join(" ")
     == "Fields that share a border must have different paints."
-  expect reader.neighbors(two).of == [[1], [0]] and two[0].paint != two[1].paint
+  expect borders.neighbors(two).of == [[1], [0]] and two[0].paint != two[1].paint
 
   expect reader.caption(page, four[3]).join(" ")
     == "Fields that only meet at a point may have the same paint."
-  expect reader.neighbors(four).of == [[1, 2], [0, 3], [0, 3], [1, 2]]
-  expect not maps.has_clash(reader.neighbors(four), four.map(drawn => drawn.paint))
+  expect borders.neighbors(four).of == [[1, 2], [0, 3], [0, 3], [1, 2]]
+  expect not maps.has_clash(borders.neighbors(four), four.map(drawn => drawn.paint))
   expect four[0].paint == four[3].paint
 }
 
 test "it fits on its page, with nothing in the way of anything else" {
   made = maker.make(Recipe { seed: 1, field_count: 20, level: each(Level.all) })
-  expect reader.layout_faults(draw("Test Farm", "--seed 1", made)) == []
+  expect layout.faults(draw("Test Farm", "--seed 1", made)) == []
 }
 
 test "it says what to do, and its tips are the steps that the key is proved to take" {
@@ -84,11 +89,11 @@ test "it says what to do, and its tips are the steps that the key is proved to t
 test "the pair tip has a picture, which is true" {
   level = each(Level.all)
   page = draw("Test Farm", "", maker.make(Recipe { seed: 1, field_count: 20, level }))
-  picture = reader.pair_picture(page)
+  picture = pair_picture.of(page)
   expect picture.is_empty() == (level == :easy)
   if level == :easy { return }
 
-  neighbors = reader.neighbors(picture.map(field => field.patch))
+  neighbors = borders.neighbors(picture.map(field => field.patch))
   painted = picture.map(field => field.patch.paint)
   blanks = List.filled_by(painted.size, at => at).filter(at => painted[at] is none)
   [a, b, third] = blanks else panic("it should have three white fields")
@@ -119,12 +124,12 @@ test "a set has a page for each child, which is the usual sheet and the child's 
     expect not reader.is_half_page(page)
     usual = draw(entry.farm_name, entry.recipe.options(), entry.made)
     expect page.cut_text("<desc>").1 == usual.trim().cut_text("<desc>").1
-    expect Paint.all.all(paint => reader.hatching(page, paint) == reader.hatching(usual, paint))
+    expect Paint.all.all(paint => hatchings.of(page, paint) == hatchings.of(usual, paint))
 
     var lines = reader.texts(page)
     expect lines.remove(2) == entry.child.name and lines == reader.texts(usual)
     expect not Level.all.any(level => lines.any(line => line.lower_ascii().contains(level.name)))
-    expect reader.layout_faults(page) == []
+    expect layout.faults(page) == []
   }
 }
 
@@ -141,5 +146,5 @@ test "any name is written as it's given, and fits" {
   child = roster.Child { line: 1, name, level: :easy, field_count: 15 }
   page = svg.pages(draw_set(class_set.make(1, [child])))[0][0]
   expect reader.texts(page)[2] == name
-  expect reader.layout_faults(page) == []
+  expect layout.faults(page) == []
 }

@@ -5,6 +5,7 @@ import /src/main { make_set, saved, with_tool }
 import /src/maker { Recipe }
 import /src/names
 import /src/reader
+import /src/reader/key_labels
 import /src/roster
 import ./slow_model { hand_out, offer }
 
@@ -24,7 +25,7 @@ test "a child who's moved by a line's seed is named, with options that remake th
 
     expect run_command("{options} --key key.svg").exit_code == 0
     remade = saved("key.svg")
-    expect reader.labels(remade) == reader.labels(held)
+    expect key_labels.of(remade) == key_labels.of(held)
     expect reader.patches(remade).map(field => field.paint)
       == reader.patches(held).map(field => field.paint)
   })
