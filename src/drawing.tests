@@ -19,9 +19,9 @@ fn sample_half_page() -> Text {
 fn each_paint() -> List<Paint?> { Paint.all.map(paint => some(paint)) }
 
 test "each paint's hatching survives a black and white copy" {
-  (paint, svg) =
+  (paint, page) =
     (each(Paint.all), if each(true, false) { sample_page() } else { sample_half_page() })
-  drawn = hatchings.of(svg, paint)
+  drawn = hatchings.of(page, paint)
   expect reader.copies_as_black(drawn.ink) and not reader.copies_as_black(drawn.ground)
   if paint == :yellow {
     expect 5.5 <= drawn.stroke_width <= 9.0  // This is a whole dot's width.
@@ -32,7 +32,7 @@ test "each paint's hatching survives a black and white copy" {
 
   expect 20.0 <= drawn.tile <= 40.0  // The smallest field shows it twice over.
   expect drawn.strokes != ""
-  expect Paint.all.count(other => hatchings.of(svg, other).strokes == drawn.strokes) == 1
+  expect Paint.all.count(other => hatchings.of(page, other).strokes == drawn.strokes) == 1
 }
 
 test "each paint is the color that it's called" {
@@ -50,9 +50,9 @@ test "each paint is the color that it's called" {
 }
 
 test "each box of the legend has the paint that its words say" {
-  svg = sample_page()
-  boxes = reader.boxes(svg)
+  page = sample_page()
+  boxes = reader.boxes(page)
   expect boxes.map(swatch => swatch.paint) == [:red, :yellow, :green, :blue]
-  expect boxes.map(swatch => reader.caption(svg, swatch).join(" "))
+  expect boxes.map(swatch => reader.caption(page, swatch).join(" "))
     == ["red stripes", "yellow dots", "green crosses", "blue waves"]
 }

@@ -7,8 +7,9 @@ import ./reader/hatchings
 import ./reader/key_labels
 import ./reader/layout
 import ./roster
+import ./samples { key_of, sample, sheet_of }
 import ./sheet
-import ./svg as documents
+import ./svg
 
 fn choices(neighbors: Neighbors, painted: [Paint?], field: Size) -> List<Text> {
   around = neighbors.of[field].filter_map(other => painted[other])
@@ -17,12 +18,12 @@ fn choices(neighbors: Neighbors, painted: [Paint?], field: Size) -> List<Text> {
 
 test "a child with the sheet can follow the key's numbers and words to its answer" {
   level = each(Level.all)
-  made = maker.make(Recipe { seed: u64(each(4..8)), field_count: each(15, 30, 80), level })
-  svg = draw("Test Farm", "", made)
-  fields = reader.patches(sheet.draw("Test Farm", "", made))
+  made = sample(level, field_count: each(15, 30, 80), seed: u64(each(4..8)))
+  page = key_of(made)
+  fields = reader.patches(sheet_of(made))
   neighbors = borders.neighbors(fields)
-  labels = key_labels.of(svg)
-  lines = reader.texts(svg)
+  labels = key_labels.of(page)
+  lines = reader.texts(page)
   var painted = fields.map(field => field.paint)
 
   for at, label in labels {
@@ -51,9 +52,9 @@ test "a child with the sheet can follow the key's numbers and words to its answe
   }
 
   expect not painted.has(none)
-  expect painted == reader.patches(svg).map(field => field.paint)
-  expect svg.contains(full_page.legend().xml()) and not reader.is_half_page(svg)
-  expect layout.faults(svg) == []
+  expect painted == reader.patches(page).map(field => field.paint)
+  expect page.contains(full_page.legend().xml()) and not reader.is_half_page(page)
+  expect layout.faults(page) == []
   expect not labels[0].is_square
   squares = labels.count(label => label.is_square)
   expect match level {
@@ -65,7 +66,7 @@ test "a child with the sheet can follow the key's numbers and words to its answe
 
 fn with_six_pairs() -> Puzzle {
   for seed in 5..50 {
-    made = maker.make(Recipe { seed: u64(seed), field_count: 80, level: :hard })
+    made = sample(:hard, field_count: 80, seed: u64(seed))
     if made.solution.pair_count() == 6 { return made }
   }
 
@@ -75,15 +76,14 @@ fn with_six_pairs() -> Puzzle {
 test "the longest key fits on its page, with nothing in the way of anything else" {
   made = with_six_pairs()
   options = Recipe { seed: u64.max_value(), field_count: 80, level: :medium }.options()
-  svg = draw("Gooseberry Meadow Farm", options, made)
-  expect reader.texts(svg).count(line => line.starts_with("For ")) == 6
-  expect layout.faults(svg) == []
+  page = draw("Gooseberry Meadow Farm", options, made)
+  expect reader.texts(page).count(line => line.starts_with("For ")) == 6
+  expect layout.faults(page) == []
 }
 
 test "it says what a round number means, and a square one if there is one" {
   level = each(Level.all)
-  lines =
-    reader.texts(draw("Test Farm", "", maker.make(Recipe { seed: 1, field_count: 20, level })))
+  lines = reader.texts(key_of(sample(level)))
   expect lines.has(
     "Go in order. When you reach a round number, its neighbors already have the other three paints."
   )
@@ -121,7 +121,7 @@ test "a set's keys go two to a page, in the list's order" {
   lines = ["Ada, easy, 15", "Ben", "Chloe, hard, 80", "Ada, hard"]
   count = each(1..5)
   set = class_set.make(7, roster.parse(lines[..count].join("\n"), :medium, 30))
-  pages = documents.pages(draw_set(set))
+  pages = svg.pages(draw_set(set))
   expect pages.map(page => page.size) == List.filled(count / 2, 2) + List.filled(count % 2, 1)
   for at, entry in set.entries { check_half_page(pages[at / 2][at % 2], entry) }
 }

@@ -1,4 +1,3 @@
-import ./maker { Recipe }
 import ./maps
 import ./paints { Paint }
 import ./puzzle { Level }
@@ -9,16 +8,12 @@ import ./reader/key_labels
 import ./reader/layout
 import ./reader/pair_picture
 import ./roster
+import ./samples { sample, sheet_of }
 import ./svg
 
 test "what's drawn has clear borders, few clues and one answer" {
-  made = maker.make(Recipe {
-    seed: u64(each(0..4)),
-    field_count: each(15, 30, 80),
-    level: each(Level.all),
-  })
-
-  fields = reader.patches(draw("Test Farm", "--seed 1", made))
+  made = sample(each(Level.all), field_count: each(15, 30, 80), seed: u64(each(0..4)))
+  fields = reader.patches(sheet_of(made))
   clues = fields.map(field => field.paint)
   expect 2 * clues.count(clue => clue is not none) < fields.size
   expect maps.answers(borders.neighbors(fields), clues) == [made.solution.answer]
@@ -26,8 +21,8 @@ test "what's drawn has clear borders, few clues and one answer" {
 
 // This carries what's proved about a farm's borders and gaps over to the paper.
 test "the farm is drawn corner for corner, at full size, with nothing on top" {
-  made = maker.make(Recipe { seed: 2, field_count: each(15, 80), level: :easy })
-  page = draw("Test Farm", "--seed 1", made)
+  made = sample(:easy, field_count: each(15, 80), seed: 2)
+  page = sheet_of(made)
   expect reader.patches(page).map(field => field.corners) == made.farm.fields.map(field => {
     field.corners.map(corner => (F64(50 + corner.x), F64(220 + corner.y)))
   })
@@ -37,15 +32,14 @@ test "the farm is drawn corner for corner, at full size, with nothing on top" {
 
 test "it has no numbers, and explains pairs only if they're needed" {
   level = each(Level.all)
-  made = maker.make(Recipe { seed: 1, field_count: 20, level })
-  text = reader.texts(draw("Test Farm", "--seed 1", made)).join(" ")
+  text = reader.texts(sheet_of(sample(level))).join(" ")
   expect text.starts_with("Test Farm")
   expect not text.bytes.any(byte => byte.is_digit())
   expect text.contains("the same two paints") == (level != :easy)
 }
 
 test "it has the legend, and the pictures of the rules show what their words say" {
-  page = draw("Test Farm", "", maker.make(Recipe { seed: 1, field_count: 15, level: :easy }))
+  page = sheet_of(sample(:easy, field_count: 15))
   boxes = reader.boxes(page)
   expect boxes.size == 10 and page.contains(full_page.legend().xml())
   (two, four) = (boxes[4..6], boxes[6..])
@@ -63,14 +57,12 @@ test "it has the legend, and the pictures of the rules show what their words say
 }
 
 test "it fits on its page, with nothing in the way of anything else" {
-  made = maker.make(Recipe { seed: 1, field_count: 20, level: each(Level.all) })
-  expect layout.faults(draw("Test Farm", "--seed 1", made)) == []
+  expect layout.faults(sheet_of(sample(each(Level.all)))) == []
 }
 
 test "it says what to do, and its tips are the steps that the key is proved to take" {
   level = each(Level.all)
-  lines =
-    reader.texts(draw("Test Farm", "", maker.make(Recipe { seed: 1, field_count: 20, level })))
+  lines = reader.texts(sheet_of(sample(level)))
   expect lines[1] == "Paint every white field. There is just one way, and you never need to guess."
 
   first_tip = "Look for a white field whose neighbors already have three different paints."
@@ -88,7 +80,7 @@ test "it says what to do, and its tips are the steps that the key is proved to t
 
 test "the pair tip has a picture, which is true" {
   level = each(Level.all)
-  page = draw("Test Farm", "", maker.make(Recipe { seed: 1, field_count: 20, level }))
+  page = sheet_of(sample(level))
   picture = pair_picture.of(page)
   expect picture.is_empty() == (level == :easy)
   if level == :easy { return }
