@@ -11,8 +11,8 @@ None.
 4. I can see whether two fields are neighbors: no border is too short, and no gap too narrow.
 5. Most of the fields are left for me to paint.
 6. I can do the puzzle from a black and white copy of the printed page, since each paint has its own
-   hatching. Every painted field, box and dab shows it, on sheets and keys.
-7. A set's pages, as printed, keep every rule that single pages keep.
+   hatching. Every painted field, box and dab shows it, on sheets and keys, single or in a set.
+7. Every sheet in a set, as printed, keeps every rule that a single sheet keeps.
 8. No two children in a set get the same map or the same farm name.
 9. Each child gets exactly one sheet, of the level and size asked for, and the very puzzle that any
    seed on the child's line chooses. The sheet has the child's name, and the key with that name and
@@ -22,35 +22,17 @@ None.
     their places but ruled out no map or farm name.
 
 ## Other rules
-### Settled by the owner
-- "Reasoning about pairs of colors" is one rule. If two neighbors can each only have the same two
-  paints, they use up both, so a field that borders the two of them has neither. No puzzle needs
-  longer chains, or notes that are carried from one step to the next.
-- "Too short to see clearly" is under 5 mm on the printed sheet.
-- A farm has 15 to 80 fields, on one page.
-- A seed needn't keep its puzzle in a later version.
-- "A few painted fields" is under half of them.
-- A level counts the pairs in the key's order, though another order may need fewer.
-- Farm names differ within a set. Farms from separate runs may share one.
-- A key doesn't need the pair's picture. It explains its pairs by the fields of its own map.
-- A name's characters are counted as a reader sees them, so a letter and its accents are one. The
-  control characters are Unicode's, such as a tab.
-- Two lines that choose one map or farm name are refused.
-- A line's seed wins over a child with no seed, wherever it is.
-- Maps that only resemble each other, as seed 7's do at 30 and 31 fields, count as different.
-
 ### The puzzle and its pages
+- A pair is the only reasoning beyond elimination. No puzzle needs longer chains, or notes that are
+  carried from one step to the next.
 - A border of up to 2 mm is shrunk to a point, so its fields stop being neighbors. It's lengthened
   to about 6.5 mm if it's longer, if more than four sides would meet there, or if it's a triangle's.
-- At most four sides meet at any corner.
-- The farm's outer sides are held to the same 5 mm as its borders.
-- The key uses a pair only when no field can be painted by elimination.
-- In the key, the given fields have no number, and a step that needs a pair has a square one.
-- Both pages have the farm's name, which comes from the options.
+- In the key, a step that needs a pair has a square number. The key explains its pairs by the fields of
+  its own map, and has no picture of one.
+- Both pages have the farm's name, which comes from the options. Farms from separate runs may share one.
 - Each sheet has its options in a `<desc>`, which isn't printed. No sheet prints its level.
-- The pair tip has a small, true picture that works in black and white.
+- The picture of a pair is a true one, and works in black and white.
 - The hatchings are stripes, dots, crosses and waves that nobody takes for borders.
-- Chromium's PDF of a single sheet or key takes under 2 MB, and of a document for forty under 30 MB.
 
 ### Writing them
 These apply to a set's two documents too.
@@ -63,9 +45,12 @@ These apply to a set's two documents too.
 ### A set for a class
 - Tabs and other white space around a part of a line are ignored, as spaces are. Spaces inside a name
   are kept. A line with more than four parts is wrong, even if the last is empty.
+- A name's characters are counted as a reader sees them, so a letter and its accents are one. It can't
+  have any of Unicode's control characters, such as a tab.
 - A line whose name has a semicolon is told so, whatever else is wrong with its parts.
-- If two lines choose the same map or farm name, the later one is wrong, and the message gives both.
-  That's only looked for once every line can be read.
+- Of two lines that choose the same map or farm name, the later one is wrong. That's only looked for
+  once every line can be read.
+- Maps that only resemble each other, as seed 7's do at 30 and 31 fields, count as different.
 - A name always fits on its sheet and its key. One that might be too wide is fitted to a set width.
 - A set's keys have no type under 6.5 points. Their maps and hatchings are smaller than the sheets'.
 - The puzzle of a child with no seed depends on the set's seed, the child's level, size and place in
