@@ -34,13 +34,19 @@ const upright: Text = "v{2 * arm}"
 const crossbar: Text = "h{2 * arm}"
 const wave: Text = "q{quarter} -12 {half} 0t{half} 0"
 
-// The path of one tile, whose top left corner is at `x` and `y`.
-fn tile_path(paint: Paint, x: Int, y: Int) -> Text {
+// Adds the strokes of one tile, whose top left corner is at `x` and `y`.
+fn add_tile(edit path: Text, paint: Paint, x: Int, y: Int) {
   match paint {
-    :red => "M{x} {y + tile}{stripe}"
-    :yellow => "M{x + quarter} {y + quarter}{dot}M{x + half + quarter} {y + half + quarter}{dot}"
-    :green => "M{x + half} {y + half - arm}{upright}M{x + half - arm} {y + half}{crossbar}"
-    :blue => "M{x} {y + half}{wave}"
+    :red => path.add("M{x} {y + tile}{stripe}")
+    :yellow => {
+      path.add("M{x + quarter} {y + quarter}{dot}")
+      path.add("M{x + half + quarter} {y + half + quarter}{dot}")
+    }
+    :green => {
+      path.add("M{x + half} {y + half - arm}{upright}")
+      path.add("M{x + half - arm} {y + half}{crossbar}")
+    }
+    :blue => path.add("M{x} {y + half}{wave}")
   }
 }
 
@@ -54,7 +60,7 @@ fn covering_path(paint: Paint, area: Polygon, origin: Point) -> Text {
   top = from.y - (from.y - origin.y).floor_mod(tile)
   var path = ""
   for y in top..to.y by tile {
-    for x in left..to.x by tile { path.add(tile_path(paint, x, y)) }
+    for x in left..to.x by tile { add_tile(edit path, paint, x, y) }
   }
 
   path
